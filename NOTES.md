@@ -1,0 +1,24 @@
+# Notes
+
+## Open questions
+SPEC.md leaves these open. Each has the answer that the program gives today.
+
+- **Is less work better than finishing sooner?** Yes. A tree is only cut if it's too big for the
+  largest worker, even if that leaves smaller workers idle.
+- **Can workers pass raw frames to each other?** No. Each part of a tree that's cut repeats the
+  steps that lead to it, and the savings allow for that.
+- **What if the fleet can't hold everything at once?** A worker runs several batches in turn.
+- **Is a job with an unknown option still planned?** Yes, alone and with a warning. The option stays
+  in its place as a step, which is assumed to cost as much as the costliest known one.
+- **Does one bad line stop the whole plan?** Yes, so that nobody runs a plan that lacks an output.
+- **What does a step really cost?** The figures in src/estimate.stet are guesses, and weren't
+  measured. Memory limits are kept by those figures, so check them against the real fleet.
+
+## Rules that must always hold
+1. My output gets exactly the steps that I asked for, in my order, from my source.
+2. Every job is in the plan, once.
+3. A step is shared only when the source and all earlier steps agree.
+4. Nearly equal frame rates stay distinct, and equal ones match however they're written.
+5. A job with an unknown option is never merged with another.
+6. No worker is given more at once than its memory holds.
+7. A number is read whole or refused: `fps=30x` is never taken for 30.

@@ -1,0 +1,98 @@
+// Frame rates as exact fractions. No float is used, so 29.97 can't be taken for 30000/1001.
+import ./numbers { Positive }
+
+// This keeps the estimates' arithmetic in range.
+const max_frames_per_second = 1_000_000
+
+pub type FrameRate { pub readonly numerator: Positive, pub readonly denominator: Positive }
+
+pub fn FrameRate.new(frames: Positive, seconds: Positive) -> FrameRate {
+  // Reducing a rate doesn't change it.
+  claim result.numerator * seconds == frames * result.denominator
+  claim is_in_lowest_terms(result.numerator, result.denominator)
+
+  divisor = frames.gcd(seconds)
+  prove every factor: Int {
+    if factor > 1 {
+      (frames / divisor) % factor != 0 or (seconds / divisor) % factor != 0
+    }
+  } by {
+    factor_of_quotient(frames, divisor, factor)
+    factor_of_quotient(seconds, divisor, factor)
+    prove divisor % (divisor * factor) != 0
+  }
+
+  FrameRate { numerator: frames / divisor, denominator: seconds / divisor }
+}
+
+// The rates a/b and c/d match if they're the same number, and stay distinct however close they are.
+pub proof fn rates_match_exactly(a: Positive, b: Positive, c: Positive, d: Positive) {
+  claim (FrameRate(a, b) == FrameRate(c, d)) == (a * d == c * b)
+
+  first = FrameRate(a, b)
+  second = FrameRate(c, d)
+  if a * d == c * b {
+    lowest_terms_are_unique(
+      first.numerator, first.denominator, second.numerator, second.denominator,
+    )
+  }
+}
+
+spec fn is_in_lowest_terms(a: Int, b: Int) -> Bool {
+  every factor: Int {
+    if factor > 1 { a % factor != 0 or b % factor != 0 }
+  }
+}
+
+proof fn factor_of_quotient(n: Int, divisor: Int, factor: Int) {
+  require n > 0, divisor > 0, factor > 0, n % divisor == 0
+  claim if (n / divisor) % factor == 0 { n % (divisor * factor) == 0 }
+}
+
+// This follows Euclid's algorithm down both fractions at once.
+proof fn lowest_terms_are_unique(a: Int, b: Int, c: Int, d: Int) {
+  require a > 0, b > 0, c > 0, d > 0, a * d == c * b
+  require is_in_lowest_terms(a, b), is_in_lowest_terms(c, d)
+  claim a == c and b == d
+  decreases a + b
+
+  if a > b {
+    lowest_terms_are_unique(a - b, b, c - d, d)
+  } else if a < b {
+    lowest_terms_are_unique(a, b - a, c, d - c)
+  } else {
+    prove c == d and a % a == 0 and c % c == 0
+  }
+}
+
+pub FrameRate is Shown {
+  fn text(self) -> Text {
+    if @denominator == 1 { "{@numerator}" } else { "{@numerator}/{@denominator}" }
+  }
+}
+
+// Reads a whole number, a decimal, a fraction or a standard's name.
+pub fn FrameRate.parse(text: Str) -> FrameRate? {
+  rate = try (named_rate(text) else parse_number(text))
+  if rate.numerator.ceil_div(rate.denominator) > max_frames_per_second { return none }
+  rate
+}
+
+fn named_rate(name: Str) -> FrameRate? {
+  match name {
+    "film" => FrameRate(24, 1)
+    "pal" => FrameRate(25, 1)
+    "ntsc" => FrameRate(30_000, 1001)
+    "ntsc-film" => FrameRate(24_000, 1001)
+    else => none
+  }
+}
+
+fn parse_number(text: Str) -> FrameRate? {
+  if text.cut('/') is (frames, some(seconds)) {
+    return FrameRate(try numbers.parse_positive(frames), try numbers.parse_positive(seconds))
+  }
+
+  (units, scale) = try numbers.parse_decimal(text)
+  FrameRate(units, scale)
+}

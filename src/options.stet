@@ -33,3 +33,12 @@ pub fn split<K: Copy>(text: Str, keys: [K], name_of: fn(K) -> Text) -> List<Opti
 
   options
 }
+
+// Something that's wrong with the input, worded for the person who wrote it.
+pub data Mistake { message: Text }
+
+// Reads the value with `parse`. If it's missing or refused, the failure says what was `expected`.
+pub fn Option.parse_value<K, T>(self, expected: Str, parse: fn(Str) -> T?) -> T {
+  if @value is some(value) and parse(value) is some(parsed) { return parsed }
+  fail Mistake { message: "{@text}: expected {expected}" }
+}

@@ -1,0 +1,14 @@
+// What the planner is given: the films, the jobs that convert them, and the workers.
+import ./frame_rate { FrameRate }
+import ./numbers { Positive }
+import ./steps { FrameSize, Step }
+
+// The limit keeps the estimates' arithmetic in range.
+pub type Seconds = Int where 1 <= it <= 1_000_000_000
+
+pub data Source { name: Text, size: FrameSize, rate: FrameRate, seconds: Seconds }
+
+// A job's name is also the name of its output. Its presets have been expanded.
+pub data Job { name: Text, source: Source, steps: List<Step> }
+
+pub data Worker { name: Text, memory_mib: Positive }

@@ -1,0 +1,137 @@
+// Reads the input, in which each line declares a worker, a source, a preset or a job.
+import settings
+import ./frame_rate { FrameRate }
+import ./jobs { Job, Seconds, Source, Worker }
+import ./numbers { Positive }
+import ./options { Mistake, Option }
+import ./steps { FrameSize, Step, StepKey }
+
+pub type Manifest {
+  pub readonly workers: Map<Text, Worker> = Map(),
+  pub readonly jobs: Map<Text, Job> = Map(),
+  sources: Map<Text, Source> = Map(),
+  presets: Map<Text, List<Step>> = Map(),
+}
+
+type WorkerKey = | memory
+type SourceKey = size | fps | seconds
+type JobKey = source | preset | step(StepKey)
+
+const job_keys: List<JobKey> = StepKey.all.map(key => JobKey.step(key)) + [:source, :preset]
+
+fn JobKey.text(self) -> Text {
+  match self {
+    :source => "source"
+    :preset => "preset"
+    :step(key) => key.name
+  }
+}
+
+pub fn Manifest.new() -> Manifest { Manifest {} }
+
+// Adds a line such as "job web source=dune.mov,scale=720p". It can refer to the lines before it.
+pub fn Manifest.add_line(edit self, line: [u8]) {
+  text = line.utf8() else fail Mistake { message: "the line isn't UTF-8" }
+  if text.is_blank() or text.trim_start().starts_with("#") { return }
+  if text.char_list().any(char => char != '\t' and char.is_unsafe_to_print()) {
+    fail Mistake { message: "the line has a control character" }
+  }
+
+  [kind, name, option_string] = text.words().list()
+    else fail Mistake { message: "expected KIND NAME OPTIONS, with no spaces among the options" }
+
+  match kind {
+    "worker" => declare(edit @workers, name, read_worker(name, option_string))
+    "source" => declare(edit @sources, name, read_source(name, option_string))
+    "preset" => {
+      preset = @read_preset(option_string)
+      declare(edit @presets, name, preset)
+    }
+    "job" => {
+      job = @read_job(name, option_string)
+      declare(edit @jobs, name, job)
+    }
+    else => fail Mistake { message: "{kind}: expected worker, source, preset or job" }
+  }
+}
+
+fn declare<T>(edit declared: Map<Text, T>, name: Str, take value: T) {
+  if declared.has(name) { fail Mistake { message: "{name} is already declared" } }
+  declared[name] = value
+}
+
+fn read_worker(name: Str, text: Str) -> Worker {
+  given = split_known(text, WorkerKey.all, key => key.name)
+  memory = only_one(given, :memory, "memory")
+  Worker { name, memory_mib: memory.parse_value("1MiB or more, such as 8GiB", parse_mebibytes) }
+}
+
+// This rounds down, so that a worker is never thought to have more than it does.
+fn parse_mebibytes(text: Str) -> Positive? {
+  Positive.of((try settings.SizeBase.decimal.parse_size(text)) / (1024 * 1024))
+}
+
+fn read_source(name: Str, text: Str) -> Source {
+  given = split_known(text, SourceKey.all, key => key.name)
+  size = steps.read_size(only_one(given, :size, "size"))
+  rate = steps.read_rate(only_one(given, :fps, "fps"))
+  seconds = only_one(given, :seconds, "seconds")
+    .parse_value("a whole number from 1 to 1000000000", n => Seconds.of(try n.parse_digits(10)))
+  Source { name, size, rate, seconds }
+}
+
+fn Manifest.read_preset(self, text: Str) -> List<Step> {
+  given = split_nonempty(text, job_keys, JobKey.text)
+  if given.any(option => option.key == :source or option.key == :preset) {
+    fail Mistake { message: "a preset can only list steps" }
+  }
+
+  @read_steps(given)
+}
+
+fn Manifest.read_job(self, name: Str, text: Str) -> Job {
+  given = split_nonempty(text, job_keys, JobKey.text)
+  source = look_up(@sources, only_one(given, :source, "source"))
+  Job { name, source, steps: @read_steps(given) }
+}
+
+// Returns the steps in the order that they're written, with each preset's steps in its place.
+fn Manifest.read_steps(self, given: [Option<JobKey>]) -> List<Step> {
+  var requested = List<Step>()
+  for option in given {
+    match option.key {
+      some(:source) => {}
+      some(:preset) => requested.append(look_up(@presets, option))
+      some(:step(key)) => requested.push(steps.read_step(key, option))
+      none => requested.push(:unknown(option.text))
+    }
+  }
+
+  requested
+}
+
+fn look_up<K, T: Copy + Owned>(declared: Map<Text, T>, option: Option<K>) -> T {
+  option.parse_value<T>("a name that a valid line above declares", name => declared.get(name))
+}
+
+fn only_one<K: Equal + Copy>(given: [Option<K>], key: K, name: Str) -> Option<K> {
+  [option] = given.filter(each => each.key == key)
+    else fail Mistake { message: "{name} has to be given exactly once" }
+
+  option
+}
+
+fn split_known<K: Copy>(text: Str, keys: [K], name_of: fn(K) -> Text) -> List<Option<K>> {
+  given = split_nonempty(text, keys, name_of)
+  if given.first_where(option => option.key is none) is some(unknown) {
+    fail Mistake { message: "{unknown.text}: unknown option" }
+  }
+
+  given
+}
+
+fn split_nonempty<K: Copy>(text: Str, keys: [K], name_of: fn(K) -> Text) -> List<Option<K>> {
+  given = options.split(text, keys, name_of)
+  if given.any(option => option.text.is_empty()) { fail Mistake { message: "an option is empty" } }
+  given
+}

@@ -1,0 +1,63 @@
+import ./fixtures { jobs_of, manifest_of }
+
+fn steps_of(text: Str) -> Text { jobs_of([text])[0].steps.map(step => "{step}").join(",") }
+
+fn mistake_in(lines: Str) -> Text? {
+  _ = manifest_of(lines) catch e { return e.message }
+  none
+}
+
+test "a preset is expanded in its place" {
+  expect steps_of("denoise=2,preset=small,source=a,av1=1M")
+    == "denoise=2,scale=640x360,fps=24,av1=1000k"
+}
+
+test "a step that's repeated or changes nothing is kept" {
+  expect steps_of("source=a,fps=24,fps=24,scale=1080p") == "fps=24,fps=24,scale=1920x1080"
+}
+
+test "an unknown option keeps its place and its spelling, even in a preset" {
+  expect jobs_of(["source=a,FPS=024,deinterlace,preset=tuned"])[0].steps
+    == [:unknown("FPS=024"), :deinterlace, :unknown("tune=film")]
+}
+
+test "a worker's memory is rounded down" {
+  workers = manifest_of("worker x memory=2GiB\n\n # comment\nworker\ty  memory=2GB").workers
+  expect workers.values().map(worker => worker.memory_mib) == [2048, 1907]
+}
+
+test "a line of the wrong form is refused" {
+  expect mistake_in("task x source=a") == "task: expected worker, source, preset or job"
+  expect mistake_in("job x source=a,fps=30\0x") == "the line has a control character"
+  expect mistake_in(each("job x source=a,", "job x source=a,,fps=1")) == "an option is empty"
+  expect mistake_in(each("job x", "job x source=a, fps=24"))
+    == "expected KIND NAME OPTIONS, with no spaces among the options"
+
+  var empty = Manifest()
+  expect empty.add_line([0xff]) fails Mistake { message: "the line isn't UTF-8" }
+}
+
+test "a name is declared once, before it's used" {
+  expect mistake_in("job x source=a\njob x source=b") == "x is already declared"
+  expect mistake_in("preset small fps=1") == "small is already declared"
+  expect mistake_in("source a size=4k,fps=1,seconds=1") == "a is already declared"
+  expect mistake_in("job x source=c")
+    == "source=c: expected a name that a valid line above declares"
+  expect mistake_in("job x source=a,preset=a")
+    == "preset=a: expected a name that a valid line above declares"
+}
+
+test "each kind of line has its own options" {
+  expect mistake_in(each("job x fps=1", "job x source=a,source=b"))
+    == "source has to be given exactly once"
+  expect mistake_in(each("preset p source=a", "preset p preset=small"))
+    == "a preset can only list steps"
+  expect mistake_in("source c size=4k,fps=24") == "seconds has to be given exactly once"
+  expect mistake_in("source c size=4k,fps=24,seconds=90m")
+    == "seconds=90m: expected a whole number from 1 to 1000000000"
+  expect mistake_in("worker w memory=1GiB,gpu") == "gpu: unknown option"
+
+  memory = each("4096", "4GiBs", "-1GiB")
+  expect mistake_in("worker w memory={memory}")
+    == "memory={memory}: expected 1MiB or more, such as 8GiB"
+}

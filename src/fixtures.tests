@@ -22,3 +22,28 @@ pub fn jobs_of(option_strings: [Text]) -> List<Job> {
   for index, text in option_strings { lines.add("job j{index} {text}\n") }
   manifest_of(lines).jobs.values()
 }
+
+// Generated jobs use a few options, so that they often overlap. `steps` is what each one means.
+pub table Spelling | option: Str     | steps: Str {
+  denoise          | "denoise=3"     | "denoise=3"
+  size_by_name     | "scale=360p"    | "scale=640x360"
+  size_by_number   | "scale=640x360" | "scale=640x360"
+  film             | "fps=48/2"      | "fps=24"
+  ntsc             | "fps=ntsc"      | "fps=30000/1001"
+  nearly_ntsc      | "fps=29.97"     | "fps=2997/100"
+  preset           | "preset=small"  | "scale=640x360,fps=24"
+  encode           | "avc=1M"        | "h264=1000k"
+  unknown          | "preset=tuned"  | "tune=film"
+}
+
+pub type SourceName = a | b
+pub data Request { source: SourceName, spellings: List<Spelling> }
+
+pub fn Request.options(self) -> Text {
+  "source={@source.name}" + @spellings.map(spelling => ",{spelling.option}").join("")
+}
+
+// Returns what the request should get, as in "decode a,fps=24".
+pub fn Request.path(self) -> Text {
+  "decode {@source.name}" + @spellings.map(spelling => ",{spelling.steps}").join("")
+}

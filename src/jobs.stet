@@ -12,3 +12,5 @@ pub data Source { name: Text, size: FrameSize, rate: FrameRate, seconds: Seconds
 pub data Job { name: Text, source: Source, steps: List<Step> }
 
 pub data Worker { name: Text, memory_mib: Positive }
+
+pub fn Job.has_unknown_option(self) -> Bool { @steps.any(step => step is :unknown(_)) }

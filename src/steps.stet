@@ -98,3 +98,11 @@ pub Step is Shown {
     }
   }
 }
+
+// The size of the frames that a step makes. An unknown step is assumed to keep the size.
+pub fn Step.output_size(self, input: FrameSize) -> FrameSize {
+  match self {
+    :crop(size) | :scale(size) => size
+    :deinterlace | :denoise(_) | :fps(_) | :encode(_, _) | :unknown(_) => input
+  }
+}

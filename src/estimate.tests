@@ -1,0 +1,36 @@
+// The source has 2,400 frames of 1920x1080, which take 2.97 MiB each.
+import ./fixtures { Request, jobs_of, manifest_of }
+
+test "a step's cost follows the size and rate that earlier steps leave" {
+  expect node_costs(Tree.of(jobs_of(["source=a,scale=720p,fps=12,h264=1M"]))) == [
+    Cost { memory_mib: 16 + 48, cpu_ns: 2400 * 1920 * 1080 * 2 },
+    Cost { memory_mib: 16 + 12, cpu_ns: 2400 * 1920 * 1080 * 3 },
+    Cost { memory_mib: 16 + 3, cpu_ns: 2400 * 1280 * 720 },
+    Cost { memory_mib: 16 + 80, cpu_ns: 1200 * 1280 * 720 * 40 },
+  ]
+}
+
+test "a shared step is paid for once" {
+  twins = Tree.of(jobs_of(["source=a,fps=24", "source=a,fps=film"]))
+  expect total_unshared(twins) == total(twins).plus(total(twins))
+}
+
+test "the unshared total is that of each job by itself" (requests: List<Request>) {
+  requested = jobs_of(requests.map(request => request.options()))
+  expect total_unshared(Tree.of(requested)) == sum(requested.map(job => total(Tree.of([job]))))
+}
+
+test "no step is heavier than an unknown one" {
+  known = each(Weight.all)
+  unknown = weight_of(:unknown("hdr"))
+  expect known.frames_held <= unknown.frames_held and known.ns_per_pixel <= unknown.ns_per_pixel
+}
+
+test "the largest source doesn't overflow" {
+  largest = manifest_of("""
+    source huge size=65536x65536,fps=1000000,seconds=1000000000
+    job x source=huge,av1=1
+    """)
+  expect total(Tree.of(largest.jobs.values())).cpu_ns
+    == i128(1_000_000_000_000_000) * 65_536 * 65_536 * 202
+}

@@ -1,5 +1,5 @@
 // Inputs that several modules' tests share.
-import ./jobs { Job }
+import ./jobs { Job, Worker }
 import ./manifest { Manifest }
 
 // The sources a and b differ only in their names.
@@ -46,4 +46,9 @@ pub fn Request.options(self) -> Text {
 // Returns what the request should get, as in "decode a,fps=24".
 pub fn Request.path(self) -> Text {
   "decode {@source.name}" + @spellings.map(spelling => ",{spelling.steps}").join("")
+}
+
+// Returns workers named w0, w1 and so on.
+pub fn workers_of(memories_mib: [Int]) -> List<Worker> {
+  List.filled_by(memories_mib.size, at => Worker { name: "w{at}", memory_mib: memories_mib[at] })
 }

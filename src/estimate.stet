@@ -101,7 +101,7 @@ pub fn total_unshared(tree: Tree) -> Cost {
   sum(tree.outputs.map(output => paths[output.node]))
 }
 
-fn sum(costs: [Cost]) -> Cost {
+pub fn sum(costs: [Cost]) -> Cost {
   var so_far = Cost {}
   for cost in costs { so_far = so_far.plus(cost) }
   so_far

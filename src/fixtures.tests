@@ -23,7 +23,7 @@ pub fn jobs_of(option_strings: [Text]) -> List<Job> {
   manifest_of(lines).jobs.values()
 }
 
-// Generated jobs use a few options, so that they often overlap. `steps` is what each one means.
+// Generated jobs use a few options, so that they often overlap. `steps` is how a plan prints each.
 pub table Spelling | option: Str     | steps: Str {
   denoise          | "denoise=3"     | "denoise=3"
   size_by_name     | "scale=360p"    | "scale=640x360"
@@ -33,7 +33,7 @@ pub table Spelling | option: Str     | steps: Str {
   nearly_ntsc      | "fps=29.97"     | "fps=2997/100"
   preset           | "preset=small"  | "scale=640x360,fps=24"
   encode           | "avc=1M"        | "h264=1000k"
-  unknown          | "preset=tuned"  | "tune=film"
+  unknown          | "preset=tuned"  | "tune=film (unknown option)"
 }
 
 pub type SourceName = a | b

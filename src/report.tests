@@ -1,5 +1,6 @@
 // Decoding the source takes 9.95 s, and encoding it 199.07 s.
-import ./fixtures { jobs_of, workers_of }
+import ./fixtures { Request, jobs_of, workers_of }
+import ./tree { Tree }
 
 fn two_encodings(memories_mib: [Int]) -> Text {
   workers = workers_of(memories_mib)
@@ -32,3 +33,52 @@ test "a step that's repeated for lack of memory isn't counted as saved" {
 
 expect render(Plan([], []), []) == "There are no jobs.\n"
 expect cpu_time(90_061_999_999_999) == "25h01m01s of CPU time"
+
+// An output as a reader of the plan finds it, by following the lines up from its name.
+type PrintedOutput { name: Text, path: Text, decode_line: Int }
+
+fn read_outputs(printed: Str) -> List<PrintedOutput> {
+  var outputs = List<PrintedOutput>(), path = List<(Int, Text)>(), decode_line = 0
+  for number, line in printed.lines() {
+    if not line.starts_with("    ") { continue }
+    plain = line.replace("├─", "  ").replace("└─", "  ").replace("│", " ")
+    column = plain.size - plain.trim_start().size
+    parts = plain.trim_start().split_text(" => ").list()
+
+    if parts[0].starts_with("decode ") {
+      path.clear()
+      decode_line = number
+    }
+
+    if line.contains("─") {
+      path.retain(((earlier_column, _)) => earlier_column < column)
+    }
+
+    path.push((column, parts[0]))
+    for name in parts[1..] {
+      outputs.push(PrintedOutput {
+        name,
+        path: path.map(((_, step)) => step).join(","),
+        decode_line,
+      })
+    }
+  }
+
+  outputs
+}
+
+test "the printed plan gives each job what it asked for" (requests: List<Request>, spare: u8) {
+  requested = jobs_of(requests.map(request => request.options()))
+  least = requested.map(job => estimate.total(Tree.of([job])).memory_mib).max() else 1
+  workers = workers_of([300, least + spare])
+  outputs = read_outputs(render(Plan(requested, workers), workers))
+
+  expect outputs.size == requests.size
+  for index, request in requests {
+    own = outputs.filter(output => output.name == "j{index}")
+    expect own.map(output => output.path) == [request.path()]
+    if request.spellings.has(:unknown) {
+      expect outputs.count(output => output.decode_line == own[0].decode_line) == 1
+    }
+  }
+}

@@ -92,7 +92,21 @@ fn Manifest.read_preset(self, text: Str) -> List<Step> {
 fn Manifest.read_job(self, name: Str, text: Str) -> Job {
   given = split_nonempty(text, job_keys, JobKey.text)
   source = look_up(@sources, only_one(given, :source, "source"))
-  Job { name, source, steps: @read_steps(given) }
+  job = Job { name, source, steps: @read_steps(given) }
+  check_crops(job)
+  job
+}
+
+fn check_crops(job: Job) {
+  var size = job.source.size
+  for step in job.steps {
+    if step is :unknown(_) { return }  // Nobody knows the size after this.
+    if step is :crop(kept) and (kept.width > size.width or kept.height > size.height) {
+      fail Mistake { message: "{step}: the picture is only {size} at that point" }
+    }
+
+    size = step.output_size(size)
+  }
 }
 
 // Returns the steps in the order that they're written, with each preset's steps in its place.

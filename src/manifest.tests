@@ -61,3 +61,11 @@ test "each kind of line has its own options" {
   expect mistake_in("worker w memory={memory}")
     == "memory={memory}: expected 1MiB or more, such as 8GiB"
 }
+
+test "a crop has to fit in the picture that reaches it" {
+  crop = each("crop=1281x720", "crop=1280x721")
+  expect mistake_in("job x source=a,scale=720p,{crop}")
+    == "{crop}: the picture is only 1280x720 at that point"
+  expect mistake_in("job x source=a,{crop},{crop},scale=720p") is none
+  expect mistake_in("job x source=a,scale=720p,pad=4k,{crop}") is none
+}

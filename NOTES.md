@@ -22,3 +22,17 @@ SPEC.md leaves these open. Each has the answer that the program gives today.
 5. A job with an unknown option is never merged with another.
 6. No worker is given more at once than its memory holds.
 7. A number is read whole or refused: `fps=30x` is never taken for 30.
+
+## Other rules
+- A step that changes nothing, or repeats the one before it, is kept. So is a step after encoding.
+- Keys and names are case-sensitive, so `FPS=24` is an unknown option.
+- Sources are the same only if their names are. A name can be declared once for each kind of line.
+- An unknown option in a preset keeps every job that uses it apart. On a worker or a source, it's a
+  mistake.
+- An empty option, as after a last comma, is a mistake. So is a control character other than a tab.
+- A crop that's larger than the picture is a mistake, unless an unknown option comes before it.
+- So that estimates can't overflow, a picture is at most 65,536 pixels each way, a rate at most a
+  million frames a second, and a source at most a billion seconds.
+- A number with too many digits to hold exactly is refused, and never rounded. 18 digits always fit.
+- A worker's memory is rounded down to a MiB, and a step's is rounded up.
+- The longest batch is placed first, on the least busy worker that can hold it.

@@ -12,6 +12,8 @@ pub fn FrameRate.new(frames: Positive, seconds: Positive) -> FrameRate {
   claim is_in_lowest_terms(result.numerator, result.denominator)
 
   divisor = frames.gcd(seconds)
+
+  // A factor of both quotients would give a common divisor that's greater than the greatest.
   prove every factor: Int {
     if factor > 1 {
       (frames / divisor) % factor != 0 or (seconds / divisor) % factor != 0
@@ -61,6 +63,7 @@ proof fn lowest_terms_are_unique(a: Int, b: Int, c: Int, d: Int) {
   } else if a < b {
     lowest_terms_are_unique(a, b - a, c, d - c)
   } else {
+    // Each fraction is a number over itself, and only 1/1 is in lowest terms.
     prove c == d and a % a == 0 and c % c == 0
   }
 }

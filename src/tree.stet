@@ -19,12 +19,16 @@ pub type Tree {
   claim inputs_come_first(@nodes)
   claim is_index_of(@positions, @nodes)
 
-  // Each output gets exactly its steps in their order, from its source.
+  // Each output gets exactly its steps in their order.
   claim every output in @outputs {
     output.node < @nodes.size and steps_to(@nodes, output.node) == output.job.steps
   }
+
+  // It starts from its own source, at a root that's private just if it has an unknown option.
   claim every index, output in @outputs {
-    root_of(@nodes, output.node) == root_for(output.job, index)
+    root_of(@nodes, output.node) is some(:decode(source, only_for))
+      and source == output.job.source
+      and only_for == if output.job.steps.any(step => step is :unknown(_)) { index } else { none }
   }
 
 // The steps that lead to a node, including its own.

@@ -33,6 +33,6 @@ SPEC.md leaves these open. Each has the answer that the program gives today.
 - A crop that's larger than the picture is a mistake, unless an unknown option comes before it.
 - So that estimates can't overflow, a picture is at most 65,536 pixels each way, a rate at most a
   million frames a second, and a source at most a billion seconds.
-- A number with too many digits to hold exactly is refused, and never rounded. 18 digits always fit.
+- A number with too many digits to hold exactly is refused, and never rounded. A rate can have 18.
 - A worker's memory is rounded down to a MiB, and a step's is rounded up.
 - The longest batch is placed first, on the least busy worker that can hold it.

@@ -1,6 +1,36 @@
 // The source has 2,400 frames of 1920x1080, which take 2.97 MiB each.
 import ./fixtures { Request, jobs_of, manifest_of }
 
+fn cost_of_last(option_string: Str) -> Cost {
+  costs = node_costs(Tree.of(jobs_of(["source=a,{option_string}"])))
+  costs[costs.size - 1]
+}
+
+// These were worked out by hand, so they have to change whenever the figures do.
+test cost_of_last {
+  "deinterlace" => Cost { memory_mib: 16 + 12, cpu_ns: 2400 * 1920 * 1080 * 3 }
+  "denoise=3"   => Cost { memory_mib: 16 + 24, cpu_ns: 2400 * 1920 * 1080 * 20 }
+  "crop=720p"   => Cost { memory_mib: 16 + 6, cpu_ns: 2400 * 1920 * 1080 }
+  "scale=720p"  => Cost { memory_mib: 16 + 12, cpu_ns: 2400 * 1920 * 1080 * 3 }
+  "fps=12"      => Cost { memory_mib: 16 + 6, cpu_ns: 2400 * 1920 * 1080 }
+  "h264=1M"     => Cost { memory_mib: 16 + 178, cpu_ns: 2400 * 1920 * 1080 * 40 }
+  "h265=1M"     => Cost { memory_mib: 16 + 238, cpu_ns: 2400 * 1920 * 1080 * 120 }
+  "av1=1M"      => Cost { memory_mib: 16 + 356, cpu_ns: 2400 * 1920 * 1080 * 200 }
+  "hdr"         => Cost { memory_mib: 16 + 356, cpu_ns: 2400 * 1920 * 1080 * 200 }
+}
+
+test "a step that scales up or raises the rate pays for what it writes" {
+  expect cost_of_last("scale=4k") == Cost { memory_mib: 16 + 48, cpu_ns: 2400 * 3840 * 2160 * 3 }
+  expect cost_of_last("fps=60") == Cost { memory_mib: 16 + 6, cpu_ns: 6000 * 1920 * 1080 }
+}
+
+test "only a part of a frame or of a MiB is rounded up" {
+  expect cost_of_last("fps=29.97").cpu_ns == 2997 * 1920 * 1080
+  expect cost_of_last("fps=ntsc").cpu_ns == 2998 * 1920 * 1080
+  expect cost_of_last("crop=1024x1024,fps=24").memory_mib == 16 + 3
+  expect cost_of_last("crop=1025x1024,fps=24").memory_mib == 16 + 4
+}
+
 test "a step's cost follows the size and rate that earlier steps leave" {
   expect node_costs(Tree.of(jobs_of(["source=a,scale=720p,fps=12,h264=1M"]))) == [
     Cost { memory_mib: 16 + 48, cpu_ns: 2400 * 1920 * 1080 * 2 },

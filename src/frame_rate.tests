@@ -1,3 +1,11 @@
+test FrameRate.parse {
+  "film"      => FrameRate(24, 1)
+  "pal"       => FrameRate(25, 1)
+  "ntsc"      => FrameRate(30_000, 1001)
+  "ntsc-film" => FrameRate(24_000, 1001)
+  "PAL"       => none
+}
+
 test "one rate has many spellings" {
   spelling = each("24", "024", "24.0", "24.000000000000000000000000", "48/2", "film")
   expect FrameRate.parse(spelling) == FrameRate(24, 1)

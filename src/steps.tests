@@ -3,6 +3,22 @@ fn step_of(text: Str) -> Step {
   read_step(option.key else panic("expected a known key"), option)
 }
 
+test step_of {
+  "deinterlace" => :deinterlace
+  "denoise=10"  => :denoise(10)
+  "scale=360p"  => :scale(FrameSize { width: 640, height: 360 })
+  "scale=720p"  => :scale(FrameSize { width: 1280, height: 720 })
+  "scale=1080p" => :scale(FrameSize { width: 1920, height: 1080 })
+  "scale=2160p" => :scale(FrameSize { width: 3840, height: 2160 })
+  "crop=4k"     => :crop(FrameSize { width: 3840, height: 2160 })
+  "fps=pal"     => :fps(FrameRate(25, 1))
+  "h264=800000" => :encode(:h264, 800_000)
+  "avc=800k"    => :encode(:h264, 800_000)
+  "h265=0.8M"   => :encode(:h265, 800_000)
+  "hevc=1"      => :encode(:h265, 1)
+  "av1=1.50k"   => :encode(:av1, 1500)
+}
+
 test "different words for the same work give the same step" {
   expect "{step_of(each("scale=720p", "scale=1280x720", "scale=01280x0720"))}" == "scale=1280x720"
   expect "{step_of(each("crop=4k", "crop=2160p"))}" == "crop=3840x2160"

@@ -16,6 +16,11 @@ test "the same step isn't shared after a different source or step" {
   expect count_steps(["source=a,denoise=1,fps=24", "source=a,fps=24,denoise=1"]) == 5
 }
 
+test "no two of the named rates are merged" {
+  names = ["film", "pal", "ntsc", "ntsc-film"]
+  expect count_steps(names.map(name => "source=a,fps={name}")) == 1 + names.size
+}
+
 test "a job with an unknown option shares nothing, even with its twin" {
   expect count_steps(["source=a,fps=24,hdr", "source=a,fps=24,hdr", "source=a,fps=24"]) == 8
 }

@@ -1,8 +1,12 @@
 // Estimates each step's memory and processor time from the video that passes through it.
+// cost_model.stet says what the answers should be, so a figure has to be changed in both.
+import ./cost_model { memory_to, node_memory, node_time, path_time, time_to, tree_memory }
 import ./frame_rate { FrameRate }
 import ./jobs { Seconds }
 import ./steps { FrameSize, Step }
-import ./tree { Tree }
+import ./tree { Node, Tree, root_of, steps_to }
+
+part proofs/estimate
 
 pub data Cost { memory_mib: Int = 0, cpu_ns: i128 = 0 }
 
@@ -53,6 +57,10 @@ fn Video.after(self, step: Step) -> Video {
 
 // A step pays for the larger of what it reads and what it writes.
 fn cost_of(weight: Weight, input: Video, output: Video) -> Cost {
+  // Whatever the figures are, a step has room for a frame to read and a frame to write.
+  claim result.memory_mib * 1024 * 1024 * 2
+    > (input.size.width * input.size.height + output.size.width * output.size.height) * 3
+
   pixels = max(input.pixels(), output.pixels())
   bits_held = weight.frames_held * pixels * bits_per_pixel
   Cost {
@@ -63,8 +71,18 @@ fn cost_of(weight: Weight, input: Video, output: Video) -> Cost {
 
 // Returns the cost of each node by itself.
 pub fn node_costs(tree: Tree) -> List<Cost> {
+  claim result.size == tree.nodes.size
+  claim every at, cost in result {
+    cost.memory_mib == node_memory(tree.nodes, at) and cost.cpu_ns == node_time(tree.nodes, at)
+  }
+
   var videos = List<Video>(), costs = List<Cost>()
-  for node in tree.nodes {
+  for done, node in tree.nodes {
+    invariant videos.size == done and costs.size == done
+    invariant every at, video in videos { is_video_at(video, tree.nodes, at) }
+    invariant every at, cost in costs { cost.memory_mib == node_memory(tree.nodes, at) }
+    invariant every at, cost in costs { cost.cpu_ns == node_time(tree.nodes, at) }
+
     match node {
       :decode(source, _) => {
         video = Video { size: source.size, rate: source.rate, seconds: source.seconds }
@@ -84,8 +102,20 @@ pub fn node_costs(tree: Tree) -> List<Cost> {
 
 // Returns the cost of each node together with the nodes that lead to it.
 pub fn path_costs(tree: Tree) -> List<Cost> {
+  claim result.size == tree.nodes.size
+  claim every at, cost in result { cost.memory_mib == memory_to(tree.nodes, at) }
+  claim every at, cost in result { cost.cpu_ns == time_to(tree.nodes, at) }
+
   var costs = node_costs(tree)
   for at, node in tree.nodes {
+    invariant costs.size == tree.nodes.size
+    invariant every done in 0..at { costs[done].memory_mib == memory_to(tree.nodes, done) }
+    invariant every done in 0..at { costs[done].cpu_ns == time_to(tree.nodes, done) }
+    invariant every left in at..costs.size { costs[left].cpu_ns == node_time(tree.nodes, left) }
+    invariant every left in at..costs.size {
+      costs[left].memory_mib == node_memory(tree.nodes, left)
+    }
+
     if node is :apply(input, _) { costs[at] = costs[at].plus(costs[input]) }
   }
 
@@ -93,15 +123,25 @@ pub fn path_costs(tree: Tree) -> List<Cost> {
 }
 
 // A tree runs as one pipeline, so all of its steps hold their memory at once.
-pub fn total(tree: Tree) -> Cost { sum(node_costs(tree)) }
+pub fn total(tree: Tree) -> Cost {
+  claim result.memory_mib == tree_memory(tree.nodes)
+  claim result.cpu_ns == range_list(0, tree.nodes.size).sum(at => node_time(tree.nodes, at))
+
+  sum(node_costs(tree))
+}
 
 // Returns what the tree's jobs would cost if they shared nothing.
 pub fn total_unshared(tree: Tree) -> Cost {
+  claim result.cpu_ns == tree.outputs.sum(output => path_time(output.job.source, output.job.steps))
+
   paths = path_costs(tree)
   sum(tree.outputs.map(output => paths[output.node]))
 }
 
 pub fn sum(costs: [Cost]) -> Cost {
+  claim result.memory_mib == costs.sum(cost => cost.memory_mib)
+  claim result.cpu_ns == costs.sum(cost => cost.cpu_ns)
+
   var so_far = Cost {}
   for cost in costs { so_far = so_far.plus(cost) }
   so_far

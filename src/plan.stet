@@ -1,4 +1,5 @@
 // The plan that's printed: batches, each of which is a tree of steps for one worker.
+import ./cost_model { tree_memory }
 import ./division { Division }
 import ./estimate
 import ./jobs { Job, Worker }
@@ -8,9 +9,7 @@ import ./tree { Tree }
 pub data Batch { worker: Worker, tree: Tree }
 
 pub type Plan { pub readonly batches: List<Batch> }
-  claim every batch in @batches {
-    estimate.total(batch.tree).memory_mib <= batch.worker.memory_mib
-  }
+  claim every batch in @batches { tree_memory(batch.tree.nodes) <= batch.worker.memory_mib }
 
 pub spec fn times_planned(batches: [Batch], job: Job) -> Int {
   batches.sum(batch => batch.tree.outputs.count(output => output.job == job))

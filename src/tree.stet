@@ -31,6 +31,9 @@ pub type Tree {
       and only_for == if output.job.steps.any(step => step is :unknown(_)) { index } else { none }
   }
 
+  // There's no step that no output needs.
+  claim every at in 0..@nodes.size { is_needed(@nodes, @outputs, at) }
+
 // The steps that lead to a node, including its own.
 pub spec fn steps_to(nodes: [Node], at: Int) -> [Step] {
   decreases max(at, 0)
@@ -59,6 +62,10 @@ pub spec fn depends_on(nodes: [Node], at: Int, node: Int) -> Bool {
 
   at == node
     or (nodes.get(at) is some(:apply(input, _)) and input < at and depends_on(nodes, input, node))
+}
+
+pub spec fn is_needed(nodes: [Node], outputs: [Output], node: Int) -> Bool {
+  any output in outputs { depends_on(nodes, output.node, node) }
 }
 
 pub spec fn extends<T: Exact + Equal>(whole: [T], start: [T]) -> Bool {
@@ -100,6 +107,7 @@ pub fn Tree.add(edit self, job: Job) {
     invariant inputs_come_first(@nodes) and is_index_of(@positions, @nodes)
     invariant extends(@nodes, old @nodes) and node < @nodes.size
     invariant steps_to(@nodes, node) == job.steps[..done] and root_of(@nodes, node) == root
+    invariant every added in (old @nodes.size)..@nodes.size { depends_on(@nodes, node, added) }
 
     node = find_or_add(edit @nodes, edit @positions, :apply(node, step))
   }

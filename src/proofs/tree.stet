@@ -24,6 +24,20 @@ proof fn new_nodes_keep_roots(after: [Node], before: [Node], at: Int) {
   if before[at] is :apply(input, _) and input < at { new_nodes_keep_roots(after, before, input) }
 }
 
+proof fn new_nodes_keep_paths(after: [Node], before: [Node], at: Int, node: Int) {
+  about extends(after, before), depends_on(before, at, node)
+
+  require extends(after, before), 0 <= at < before.size
+
+  claim depends_on(after, at, node) == depends_on(before, at, node)
+
+  decreases at
+
+  if before[at] is :apply(input, _) and input < at {
+    new_nodes_keep_paths(after, before, input, node)
+  }
+}
+
 proof fn path_goes_through(nodes: [Node], at: Size, node: Size) {
   require depends_on(nodes, at, node)
   claim root_of(nodes, at) == root_of(nodes, node)

@@ -1,7 +1,7 @@
 // What the estimates should be, for claims to use. It works from a job's source and list of steps,
 // and shares no code or figure with estimate.stet, so that a slip there can't change both.
 import ./frame_rate { FrameRate }
-import ./jobs { Source }
+import ./jobs { Job, Source, Worker }
 import ./steps { FrameSize, Step }
 import ./tree { Node, root_of, steps_to }
 
@@ -30,6 +30,10 @@ pub spec fn path_memory(source: Source, path: [Step]) -> Int {
 
   step_memory(source, path)
     + if path.size == 0 { 0 } else { path_memory(source, before_last(path)) }
+}
+
+pub spec fn fits_on_some(workers: [Worker], job: Job) -> Bool {
+  any worker in workers { path_memory(job.source, job.steps) <= worker.memory_mib }
 }
 
 pub spec fn path_time(source: Source, path: [Step]) -> Int {

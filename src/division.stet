@@ -1,7 +1,8 @@
 // Decides which jobs run together, and on which worker. The best answer is as hard to find as a
 // best bin packing, so this is greedy. plan.stet checks the answer against the memory limits.
+import ./cost_model { fits_on_some, path_memory }
 import ./estimate { Cost }
-import ./jobs { Worker }
+import ./jobs { Job, Worker }
 import ./tree { Tree }
 
 // Batches are numbered from 0, in the order that they run.
@@ -9,11 +10,22 @@ pub data Division { batch_of_job: List<Size>, worker_of_batch: List<Size> }
 
 pub data NoWorkerFits { job: Text, memory_mib: Int }
 
+pub spec fn NoWorkerFits.describes(self, job: Job) -> Bool {
+  @job == job.name and @memory_mib == path_memory(job.source, job.steps)
+}
+
 // Some jobs that will run together, and the cost of their steps below some point in the tree.
 type Group { jobs: List<Size>, cost: Cost }
 
 // This only fails if some job is too big for every worker by itself.
 pub fn divide(tree: Tree, workers: [Worker]) -> Division {
+  claim succeeds == every output in tree.outputs { fits_on_some(workers, output.job) }
+  claim if fails refusal {
+    any output in tree.outputs {
+      refusal.describes(output.job) and not fits_on_some(workers, output.job)
+    }
+  }
+
   capacity_mib = workers.map(worker => worker.memory_mib).max() else 0
   var groups = cut_to_fit(tree, capacity_mib)
 
@@ -30,6 +42,15 @@ pub fn divide(tree: Tree, workers: [Worker]) -> Division {
 
 // Works from the leaves to the roots, so the jobs that share the most are grouped first.
 fn cut_to_fit(tree: Tree, capacity_mib: Int) -> List<Group> {
+  claim succeeds == every output in tree.outputs {
+    path_memory(output.job.source, output.job.steps) <= capacity_mib
+  }
+
+  claim if fails refusal {
+    refusal.memory_mib > capacity_mib
+      and any output in tree.outputs { refusal.describes(output.job) }
+  }
+
   own_costs = estimate.node_costs(tree)
   path_costs = estimate.path_costs(tree)
 

@@ -1,5 +1,5 @@
 // The plan that's printed: batches, each of which is a tree of steps for one worker.
-import ./cost_model { tree_memory }
+import ./cost_model { fits_on_some, path_memory, tree_memory }
 import ./division { Division }
 import ./estimate
 import ./jobs { Job, Worker }
@@ -16,6 +16,14 @@ pub spec fn times_planned(batches: [Batch], job: Job) -> Int {
 }
 
 pub fn Plan.new(requests: [Job], workers: [Worker]) -> Plan {
+  // There's a plan just if each job, by itself, fits on some worker.
+  claim succeeds == every job in requests { fits_on_some(workers, job) }
+
+  // A refusal names a job that doesn't fit, and what it needs.
+  claim if fails refusal {
+    any job in requests { refusal.describes(job) and not fits_on_some(workers, job) }
+  }
+
   // No job is lost, repeated, changed or made up.
   claim if succeeds {
     every job: Job {

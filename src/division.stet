@@ -1,12 +1,20 @@
 // Decides which jobs run together, and on which worker. The best answer is as hard to find as a
 // best bin packing, so this is greedy. plan.stet checks the answer against the memory limits.
-import ./cost_model { fits_on_some, path_memory }
+import ./cost_model { fits_on_some, memory_to, path_memory }
 import ./estimate { Cost }
+import ./group_memory { is_used_by, memory_for }
 import ./jobs { Job, Worker }
 import ./tree { Tree }
 
+part proofs/division
+
 // Batches are numbered from 0, in the order that they run.
 pub data Division { batch_of_job: List<Size>, worker_of_batch: List<Size> }
+
+// The jobs that are in a batch, in order.
+pub spec fn jobs_in(batch_of_job: [Size], batch: Int) -> [Int] {
+  range_list(0, batch_of_job.size).filter(job => batch_of_job[job] == batch)
+}
 
 pub data NoWorkerFits { job: Text, memory_mib: Int }
 
@@ -26,18 +34,52 @@ pub fn divide(tree: Tree, workers: [Worker]) -> Division {
     }
   }
 
+  // Each job has a batch, and each batch has a worker that can hold its jobs.
+  claim if succeeds {
+    result.batch_of_job.size == tree.outputs.size
+      and every batch in result.batch_of_job { batch < result.worker_of_batch.size }
+  }
+
+  claim if succeeds {
+    every batch, worker in result.worker_of_batch {
+      worker < workers.size
+        and memory_for(tree, jobs_in(result.batch_of_job, batch)) <= workers[worker].memory_mib
+    }
+  }
+
   capacity_mib = workers.map(worker => worker.memory_mib).max() else 0
   var groups = cut_to_fit(tree, capacity_mib)
 
   // Long batches go first, so that the short ones can even out the loads.
   groups.sort_with((a, b) => a.cost.cpu_ns > b.cost.cpu_ns)
 
-  var batch_of_job = List<Size>.filled(tree.outputs.size, 0)
-  for batch, group in groups {
-    for job in group.jobs { batch_of_job[job] = batch }
+  batch_of_job = find_groups(groups, tree.outputs.size)
+  prove every batch, group in groups {
+    memory_for(tree, jobs_in(batch_of_job, batch)) <= group.cost.memory_mib
+  } by {
+    group_memory.fewer_jobs_need_no_more(tree, jobs_in(batch_of_job, batch), group.jobs)
   }
 
   Division { batch_of_job, worker_of_batch: choose_workers(groups, workers) }
+}
+
+// Returns the position of each job's group.
+fn find_groups(groups: [Group], job_count: Size) -> List<Size> {
+  proved require every job in 0..job_count { has_job(groups, job) }
+  claim result.size == job_count
+  claim every job, at in result { at < groups.size and groups[at].jobs.has(job) }
+
+  var group_of_job = List<Size>.filled(job_count, 0)
+  for at, group in groups {
+    invariant group_of_job.size == job_count
+    invariant every job, found in group_of_job {
+      if has_job(groups[..at], job) { found < groups.size and groups[found].jobs.has(job) }
+    }
+
+    for job in group.jobs { group_of_job[job] = at }
+  }
+
+  group_of_job
 }
 
 // Works from the leaves to the roots, so the jobs that share the most are grouped first.
@@ -51,49 +93,135 @@ fn cut_to_fit(tree: Tree, capacity_mib: Int) -> List<Group> {
       and any output in tree.outputs { refusal.describes(output.job) }
   }
 
+  claim if succeeds {
+    every job in 0..tree.outputs.size { has_job(result, job) }
+  }
+
+  claim if succeeds {
+    every group in result {
+      memory_for(tree, group.jobs) <= group.cost.memory_mib <= capacity_mib
+    }
+  }
+
   own_costs = estimate.node_costs(tree)
   path_costs = estimate.path_costs(tree)
 
   var below = List.filled(tree.nodes.size, List<Group>())
   for job, output in tree.outputs {
+    invariant below.size == tree.nodes.size
+    invariant every at, groups in below { all_fit_below(groups, tree, at, capacity_mib) }
+    invariant every earlier in 0..job { has_job(below[tree.outputs[earlier].node], earlier) }
+
     memory_mib = path_costs[output.node].memory_mib
     if memory_mib > capacity_mib { fail NoWorkerFits { job: output.job.name, memory_mib } }
+    proof group_memory.one_job_needs_its_path(tree, job)
     below[output.node].push(Group { jobs: [job], cost: Cost {} })
   }
 
   var finished = List<Group>()
   for at, node in reverse tree.nodes {
+    invariant below.size == tree.nodes.size
+    invariant every left in 0..at { all_fit_below(below[left], tree, left, capacity_mib) }
+    invariant every group in finished {
+      memory_for(tree, group.jobs) <= group.cost.memory_mib <= capacity_mib
+    }
+
+    invariant every job in 0..tree.outputs.size {
+      has_job(finished, job) or any left in 0..at { has_job(below[left], job) }
+    }
+
     // Each group has to leave room for its own copy of the path to this node.
-    var groups = pack(replace(edit below[at], []), capacity_mib - path_costs[at].memory_mib)
-    for edit group in groups { group.cost = group.cost.plus(own_costs[at]) }
+    spec arrived = below[at]
+    room_mib = capacity_mib - path_costs[at].memory_mib
+    var groups = pack(replace(edit below[at], []), room_mib, proof_only(Fork { tree, node: at }))
+    charge(edit groups, own_costs[at])
+    prove every job in 0..tree.outputs.size {
+      if has_job(arrived, job) { has_job(groups, job) }
+    }
 
     match node {
       :decode(_, _) => finished.append(groups)
-      :apply(input, _) => below[input].append(groups)
+      :apply(input, _) => {
+        prove memory_to(tree.nodes, at) == memory_to(tree.nodes, input) + own_costs[at].memory_mib
+        prove every group in groups { is_used_by(tree, group.jobs, input) } by {
+          group_memory.earlier_nodes_are_used(tree, group.jobs, at, input)
+        }
+
+        prove all_fit_below(groups, tree, input, capacity_mib)
+        below[input].append(groups)
+      }
     }
   }
 
   finished
 }
 
+fn charge(edit groups: [Group], cost: Cost) {
+  claim every at, group in groups {
+    group.jobs == (old groups)[at].jobs
+      and group.cost.memory_mib == (old groups)[at].cost.memory_mib + cost.memory_mib
+  }
+
+  claim every job: Size { times_grouped(groups, job) == times_grouped(old groups, job) }
+
+  for edit group in groups { group.cost = group.cost.plus(cost) }
+}
+
 // Joins groups until no two of them would fit in `room_mib` together.
-fn pack(take groups: List<Group>, room_mib: Int) -> List<Group> {
+fn pack(take groups: List<Group>, room_mib: Int, fork: ProofOnly<Fork>) -> List<Group> {
+  proved require every group in groups { fits_below(group, fork, room_mib) }
+  claim every group in result { fits_below(group, fork, room_mib) }
+  claim every job: Size { times_grouped(result, job) == times_grouped(old groups, job) }
+
   groups.sort_by(group => -group.cost.memory_mib)
 
   var packed = Heap<Group>()
-  for group in take groups {
+  spec sorted = groups
+  for done, group in take groups {
+    invariant every each in packed.items() { fits_below(each, fork, room_mib) }
+    invariant every job: Size {
+      times_grouped(packed.items(), job) == times_grouped(sorted[..done], job)
+    }
+
     room_left = room_mib - group.cost.memory_mib
     if packed.peek() is some(smallest) and smallest.cost.memory_mib <= room_left {
-      var joined = packed.pop(is_smaller) else panic("the heap has a smallest group")
-      joined.cost = joined.cost.plus(group.cost)
-      joined.jobs.extend(group.jobs)
-      packed.push(joined, is_smaller)
+      var joined = pop_smallest(edit packed)
+      proof group_memory.joining_saves_the_path(fork.tree, joined.jobs, group.jobs, fork.node)
+      joined.absorb(group)
+      push_group(edit packed, joined)
     } else {
-      packed.push(group, is_smaller)
+      push_group(edit packed, group)
     }
   }
 
   packed.into_list()
+}
+
+fn pop_smallest(edit packed: Heap<Group>) -> Group {
+  claim every job: Size {
+    times_grouped(packed.items(), job)
+      == times_grouped((old packed).items(), job) - times_in(result, job)
+  }
+
+  packed.pop(is_smaller) else panic("the heap has a smallest group")
+}
+
+fn push_group(edit packed: Heap<Group>, take group: Group) {
+  claim every job: Size {
+    times_grouped(packed.items(), job)
+      == times_grouped((old packed).items(), job) + times_in(old group, job)
+  }
+
+  packed.push(group, is_smaller)
+}
+
+fn Group.absorb(edit self, other: Group) {
+  claim every job: Size {
+    times_in(self, job) == times_in(old self, job) + times_in(other, job)
+  }
+
+  @cost = @cost.plus(other.cost)
+  @jobs.extend(other.jobs)
 }
 
 fn is_smaller(a: Group, b: Group) -> Bool { a.cost.memory_mib < b.cost.memory_mib }
@@ -101,6 +229,11 @@ fn is_smaller(a: Group, b: Group) -> Bool { a.cost.memory_mib < b.cost.memory_mi
 // Gives each group to the least busy worker that can hold it. A tie goes to the smaller worker,
 // which keeps the larger one free for what only it can run.
 fn choose_workers(groups: [Group], workers: [Worker]) -> List<Size> {
+  claim result.size == groups.size
+  claim every at, worker in result {
+    worker < workers.size and groups[at].cost.memory_mib <= workers[worker].memory_mib
+  }
+
   var loads = List.filled(workers.size, i128(0)), chosen = List<Size>()
   by_memory = List<Size>.filled_by(workers.size, at => at).sorted_by(at => workers[at].memory_mib)
   for group in groups {

@@ -59,6 +59,7 @@ pub spec fn root_of(nodes: [Node], at: Int) -> Node? {
 // Whether the path to `at` goes through `node`, or ends there.
 pub spec fn depends_on(nodes: [Node], at: Int, node: Int) -> Bool {
   decreases max(at, 0)
+  claim if result { node <= at }
 
   at == node
     or (nodes.get(at) is some(:apply(input, _)) and input < at and depends_on(nodes, input, node))

@@ -1,5 +1,5 @@
 // Decides which jobs run together, and on which worker. The best answer is as hard to find as a
-// best bin packing, so this is greedy. plan.stet checks the answer against the memory limits.
+// best bin packing, so this is greedy.
 import ./cost_model { fits_on_some, memory_to, path_memory }
 import ./estimate { Cost }
 import ./group_memory { is_used_by, memory_for }
@@ -13,7 +13,14 @@ pub data Division { batch_of_job: List<Size>, worker_of_batch: List<Size> }
 
 // The jobs that are in a batch, in order.
 pub spec fn jobs_in(batch_of_job: [Size], batch: Int) -> [Int] {
-  range_list(0, batch_of_job.size).filter(job => batch_of_job[job] == batch)
+  decreases batch_of_job.size
+  claim every job in result { 0 <= job < batch_of_job.size and batch_of_job[job] == batch }
+  claim result.all_distinct(job => job)
+
+  last = batch_of_job.size - 1
+  if last < 0 { return [] }
+  earlier = jobs_in(batch_of_job[..last], batch)
+  if batch_of_job[last] == batch { earlier + [last] } else { earlier }
 }
 
 pub data NoWorkerFits { job: Text, memory_mib: Int }

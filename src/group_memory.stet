@@ -1,7 +1,9 @@
 // The memory that some of a tree's jobs need if they run together, and how it adds up. This is only
 // for proofs. A job is given by its position among the tree's outputs.
-import ./cost_model { memory_to, node_memory }
-import ./tree { Node, Tree, depends_on }
+import ./cost_model { memory_to, node_memory, tree_memory }
+import ./tree { Node, Tree, depends_on, root_of, steps_to }
+
+part proofs/group_memory
 
 // Each node counts once, however many of the jobs go through it.
 pub spec fn memory_for(tree: Tree, jobs: [Int]) -> Int {
@@ -18,6 +20,38 @@ pub spec fn is_used_by(tree: Tree, jobs: [Int], node: Int) -> Bool {
   any job in jobs {
     0 <= job < tree.outputs.size and depends_on(tree.nodes, tree.outputs[job].node, node)
   }
+}
+
+// Whether `own` has just these jobs of `whole`.
+pub spec fn is_tree_of(own: Tree, whole: Tree, jobs: [Int]) -> Bool {
+  own.outputs.size == jobs.size and every at, job in jobs {
+    0 <= job < whole.outputs.size and own.outputs[at].job == whole.outputs[job].job
+  }
+}
+
+// Jobs need no more in a tree of their own, since each of its nodes matches a different one that
+// they used in the whole tree.
+pub proof fn own_tree_needs_no_more(own: Tree, whole: Tree, jobs: [Int]) {
+  require is_tree_of(own, whole, jobs), jobs.all_distinct(job => job)
+  claim tree_memory(own.nodes) <= memory_for(whole, jobs)
+
+  matched = range_list(0, own.nodes.size).map(node => counterpart(own, whole, jobs, node))
+  shares = range_list(0, whole.nodes.size).map(node => share_of(whole, jobs, node))
+  prove every node, other in matched {
+    0 <= other < shares.size and node_memory(own.nodes, node) == shares[other]
+  } by {
+    counterpart_matches(own, whole, jobs, node)
+  }
+
+  prove every a in 0..matched.size {
+    every b in 0..a { matched[a] != matched[b] }
+  } by {
+    counterparts_differ(own, whole, jobs, a, b)
+  }
+
+  some_are_at_most_all(matched, shares)
+  prove tree_memory(own.nodes) == matched.sum(at => shares.get(at) else 0)
+  prove memory_for(whole, jobs) == shares.sum()
 }
 
 pub proof fn one_job_needs_its_path(tree: Tree, job: Size) {

@@ -1,7 +1,7 @@
 // The plan that's printed: batches, each of which is a tree of steps for one worker.
 import ./cost_model { fits_on_some, path_memory, tree_memory }
-import ./division { Division }
-import ./estimate
+import ./division { Division, jobs_in }
+import ./group_memory
 import ./jobs { Job, Worker }
 import ./tree { Tree }
 
@@ -9,6 +9,7 @@ import ./tree { Tree }
 pub data Batch { worker: Worker, tree: Tree }
 
 pub type Plan { pub readonly batches: List<Batch> }
+  // No worker is given more at once than its memory holds.
   claim every batch in @batches { tree_memory(batch.tree.nodes) <= batch.worker.memory_mib }
 
 pub spec fn times_planned(batches: [Batch], job: Job) -> Int {
@@ -31,9 +32,16 @@ pub fn Plan.new(requests: [Job], workers: [Worker]) -> Plan {
     }
   }
 
-  batches = build_batches(requests, workers, division.divide(Tree.of(requests), workers))
-  if batches.any(batch => estimate.total(batch.tree).memory_mib > batch.worker.memory_mib) {
-    panic("a batch is too big for its worker")
+  // Nor is a worker or its memory.
+  claim if succeeds {
+    every batch in result.batches { workers.has(batch.worker) }
+  }
+
+  whole = Tree.of(requests)
+  chosen = division.divide(whole, workers)
+  batches = build_batches(requests, workers, chosen)
+  prove every at, batch in batches { tree_memory(batch.tree.nodes) <= batch.worker.memory_mib } by {
+    group_memory.own_tree_needs_no_more(batch.tree, whole, jobs_in(chosen.batch_of_job, at))
   }
 
   Plan { batches }
@@ -41,8 +49,15 @@ pub fn Plan.new(requests: [Job], workers: [Worker]) -> Plan {
 
 // Each batch's tree is built from the jobs themselves, so Tree's claims cover what's printed.
 fn build_batches(requests: [Job], workers: [Worker], chosen: Division) -> List<Batch> {
+  proved require chosen.batch_of_job.size == requests.size
   claim every job: Job {
     times_planned(result, job) == requests.count(each => each == job)
+  }
+
+  claim result.size == chosen.worker_of_batch.size
+  claim every at, batch in result {
+    batch.worker == workers[chosen.worker_of_batch[at]]
+      and has_just(batch.tree, requests, jobs_in(chosen.batch_of_job, at))
   }
 
   var batches = chosen.worker_of_batch.map(at => Batch { worker: workers[at], tree: Tree() })
@@ -51,8 +66,20 @@ fn build_batches(requests: [Job], workers: [Worker], chosen: Division) -> List<B
       times_planned(batches, job) == requests[..at].count(each => each == job)
     }
 
+    invariant batches.size == chosen.worker_of_batch.size
+    invariant every number, batch in batches {
+      batch.worker == workers[chosen.worker_of_batch[number]]
+        and has_just(batch.tree, requests, jobs_in(chosen.batch_of_job[..at], number))
+    }
+
     batches[chosen.batch_of_job[at]].tree.add(request)
   }
 
   batches
+}
+
+// Whether a tree's jobs are the requests at these positions.
+spec fn has_just(built: Tree, requests: [Job], positions: [Int]) -> Bool {
+  built.outputs.size == positions.size
+    and every at, position in positions { requests.get(position) == built.outputs[at].job }
 }

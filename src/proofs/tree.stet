@@ -38,7 +38,7 @@ proof fn new_nodes_keep_paths(after: [Node], before: [Node], at: Int, node: Int)
   }
 }
 
-proof fn path_goes_through(nodes: [Node], at: Size, node: Size) {
+pub proof fn path_goes_through(nodes: [Node], at: Size, node: Size) {
   require depends_on(nodes, at, node)
   claim root_of(nodes, at) == root_of(nodes, node)
   claim extends(steps_to(nodes, at), steps_to(nodes, node))

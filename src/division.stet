@@ -73,6 +73,8 @@ pub fn divide(tree: Tree, workers: [Worker]) -> Division {
 // Returns the position of each job's group.
 fn find_groups(groups: [Group], job_count: Size) -> List<Size> {
   proved require every job in 0..job_count { has_job(groups, job) }
+  proved require every group in groups { is_within(group, job_count) }
+  claim never panics
   claim result.size == job_count
   claim every job, at in result { at < groups.size and groups[at].jobs.has(job) }
 
@@ -105,10 +107,10 @@ fn cut_to_fit(tree: Tree, capacity_mib: Int) -> List<Group> {
   }
 
   claim if succeeds {
-    every group in result {
-      memory_for(tree, group.jobs) <= group.cost.memory_mib <= capacity_mib
-    }
+    every group in result { fits_alone(group, tree, capacity_mib) }
   }
+
+  claim never panics except [estimate.cost_of, Cost.plus]
 
   own_costs = estimate.node_costs(tree)
   path_costs = estimate.path_costs(tree)
@@ -129,9 +131,7 @@ fn cut_to_fit(tree: Tree, capacity_mib: Int) -> List<Group> {
   for at, node in reverse tree.nodes {
     invariant below.size == tree.nodes.size
     invariant every left in 0..at { all_fit_below(below[left], tree, left, capacity_mib) }
-    invariant every group in finished {
-      memory_for(tree, group.jobs) <= group.cost.memory_mib <= capacity_mib
-    }
+    invariant every group in finished { fits_alone(group, tree, capacity_mib) }
 
     invariant every job in 0..tree.outputs.size {
       has_job(finished, job) or any left in 0..at { has_job(below[left], job) }
@@ -177,6 +177,7 @@ fn charge(edit groups: [Group], cost: Cost) {
 // Joins groups until no two of them would fit in `room_mib` together.
 fn pack(take groups: List<Group>, room_mib: Int, fork: ProofOnly<Fork>) -> List<Group> {
   proved require every group in groups { fits_below(group, fork, room_mib) }
+  claim never panics except [Cost.plus]
   claim every group in result { fits_below(group, fork, room_mib) }
   claim every job: Size { times_grouped(result, job) == times_grouped(old groups, job) }
 
@@ -236,17 +237,31 @@ fn is_smaller(a: Group, b: Group) -> Bool { a.cost.memory_mib < b.cost.memory_mi
 // Gives each group to the least busy worker that can hold it. A tie goes to the smaller worker,
 // which keeps the larger one free for what only it can run.
 fn choose_workers(groups: [Group], workers: [Worker]) -> List<Size> {
+  proved require every group in groups {
+    any worker in workers { group.cost.memory_mib <= worker.memory_mib }
+  }
+
+  claim never panics except [Cost.plus]
   claim result.size == groups.size
   claim every at, worker in result {
     worker < workers.size and groups[at].cost.memory_mib <= workers[worker].memory_mib
   }
 
-  var loads = List.filled(workers.size, i128(0)), chosen = List<Size>()
+  var loads = List.filled(workers.size, Cost {}), chosen = List<Size>()
   by_memory = List<Size>.filled_by(workers.size, at => at).sorted_by(at => workers[at].memory_mib)
+  prove every at in 0..workers.size {
+    any place in by_memory { place == at }
+  }
+
+  prove every worker in workers {
+    worker.memory_mib <= workers[by_memory[by_memory.size - 1]].memory_mib
+  }
+
   for group in groups {
     too_small = by_memory.partition_point(at => workers[at].memory_mib < group.cost.memory_mib)
-    worker = by_memory[too_small..].min_by(at => loads[at]) else panic("a group was cut to fit")
-    loads[worker] += group.cost.cpu_ns
+    worker =
+      by_memory[too_small..].min_by(at => loads[at].cpu_ns) else panic("a group was cut to fit")
+    loads[worker] = loads[worker].plus(group.cost)
     chosen.push(worker)
   }
 

@@ -1,6 +1,7 @@
 // The plan that's printed: batches, each of which is a tree of steps for one worker.
 import ./cost_model { fits_on_some, path_memory, tree_memory }
 import ./division { Division, jobs_in }
+import ./estimate
 import ./group_memory
 import ./jobs { Job, Worker }
 import ./tree { Tree }
@@ -19,6 +20,10 @@ pub spec fn times_planned(batches: [Batch], job: Job) -> Int {
 pub fn Plan.new(requests: [Job], workers: [Worker]) -> Plan {
   // There's a plan just if each job, by itself, fits on some worker.
   claim succeeds == every job in requests { fits_on_some(workers, job) }
+
+  // Nothing else stops it, unless an estimate is too large to hold.
+  claim terminates
+  claim never panics except [estimate.cost_of, estimate.Cost.plus]
 
   // A refusal names a job that doesn't fit, and what it needs.
   claim if fails refusal {
@@ -50,6 +55,8 @@ pub fn Plan.new(requests: [Job], workers: [Worker]) -> Plan {
 // Each batch's tree is built from the jobs themselves, so Tree's claims cover what's printed.
 fn build_batches(requests: [Job], workers: [Worker], chosen: Division) -> List<Batch> {
   proved require chosen.batch_of_job.size == requests.size
+  proved require every batch in chosen.batch_of_job { batch < chosen.worker_of_batch.size }
+  proved require every worker in chosen.worker_of_batch { worker < workers.size }
   claim every job: Job {
     times_planned(result, job) == requests.count(each => each == job)
   }

@@ -1,4 +1,3 @@
-import ./estimate
 import ./fixtures { Request, jobs_of, workers_of }
 
 type Memory = Int where 1 <= it <= 1500

@@ -21,6 +21,17 @@ spec fn has_job(groups: [Group], job: Int) -> Bool {
   }
 }
 
+spec fn is_within(group: Group, job_count: Int) -> Bool {
+  every job in group.jobs { job < job_count }
+}
+
+// Whether the group's cost covers all of its steps, and fits in `capacity_mib`.
+spec fn fits_alone(group: Group, tree: Tree, capacity_mib: Int) -> Bool {
+  is_within(group, tree.outputs.size)
+    and group.cost.memory_mib > 0
+    and memory_for(tree, group.jobs) <= group.cost.memory_mib <= capacity_mib
+}
+
 // The node at which some groups meet.
 data Fork { tree: Tree, node: Size }
 
@@ -28,7 +39,10 @@ data Fork { tree: Tree, node: Size }
 // `room_mib`.
 spec fn fits_below(group: Group, fork: Fork, room_mib: Int) -> Bool {
   needed_mib = memory_for(fork.tree, group.jobs) - memory_to(fork.tree.nodes, fork.node)
-  is_used_by(fork.tree, group.jobs, fork.node) and needed_mib <= group.cost.memory_mib <= room_mib
+  is_within(group, fork.tree.outputs.size)
+    and group.cost.memory_mib >= 0
+    and is_used_by(fork.tree, group.jobs, fork.node)
+    and needed_mib <= group.cost.memory_mib <= room_mib
 }
 
 spec fn all_fit_below(groups: [Group], tree: Tree, node: Size, capacity_mib: Int) -> Bool {

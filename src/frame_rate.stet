@@ -1,5 +1,8 @@
 // Frame rates as exact fractions. No float is used, so 29.97 can't be taken for 30000/1001.
+import ./notation { Fraction, number_of, rate_of }
 import ./numbers { Positive }
+
+part proofs/frame_rate
 
 // This keeps the estimates' arithmetic in range.
 const max_frames_per_second = 1_000_000
@@ -76,9 +79,40 @@ pub FrameRate is Shown {
 
 // Reads a whole number, a decimal, a fraction or a standard's name.
 pub fn FrameRate.parse(text: Str) -> FrameRate? {
+  // The rate is exactly the number that all of the text spells.
+  claim if result is some(rate) { rate_of(text) is some(written) and rate.is_exactly(written) }
+
+  // Any rate that's within the limits is accepted.
+  claim if rate_of(text) is some(written) and written.is_readable() {
+    (result is not none) == (written.numerator <= 1_000_000 * written.denominator)
+  }
+
   rate = try (named_rate(text) else parse_number(text))
+  proof limit_is_the_same(rate, rate_of(text), max_frames_per_second)
   if rate.numerator.ceil_div(rate.denominator) > max_frames_per_second { return none }
   rate
+}
+
+pub spec fn FrameRate.is_exactly(self, written: Fraction) -> Bool {
+  written.denominator > 0
+    and written.equals(@numerator, @denominator)
+    and is_in_lowest_terms(@numerator, @denominator)
+}
+
+// Two texts are read as one rate if and only if they spell the same number.
+pub proof fn spellings_match_exactly(a: Str, b: Str) {
+  claim if FrameRate.parse(a) is some(first) and FrameRate.parse(b) is some(second) {
+    rate_of(a) is some(x)
+      and rate_of(b) is some(y)
+      and (first == second) == x.equals(y.numerator, y.denominator)
+  }
+
+  if FrameRate.parse(a) is some(first)
+      and FrameRate.parse(b) is some(second)
+      and rate_of(a) is some(x)
+      and rate_of(b) is some(y) {
+    exact_rates_match(first, second, x, y)
+  }
 }
 
 fn named_rate(name: Str) -> FrameRate? {
@@ -92,6 +126,12 @@ fn named_rate(name: Str) -> FrameRate? {
 }
 
 fn parse_number(text: Str) -> FrameRate? {
+  claim if result is some(rate) {
+    number_of(text) is some(written) and rate.is_exactly(written)
+  }
+
+  claim if number_of(text) is some(written) and written.is_readable() { result is not none }
+
   if text.cut('/') is (frames, some(seconds)) {
     return FrameRate(try numbers.parse_positive(frames), try numbers.parse_positive(seconds))
   }

@@ -1,4 +1,7 @@
 // Reads numbers above zero. Each function reads all of its text, exactly, or returns none.
+import ./notation { decimal_of, is_digits }
+
+part proofs/numbers
 
 pub type Positive = Int where it > 0
 
@@ -6,6 +9,12 @@ pub fn parse_positive(text: Str) -> Positive? { Positive.of(try text.parse_digit
 
 // Returns the digits and the power of ten that divides them, so "29.970" gives (2997, 100).
 pub fn parse_decimal(text: Str) -> (Positive, Positive)? {
+  claim if result is some((units, scale)) {
+    decimal_of(text) is some(written) and written.denominator > 0 and written.equals(units, scale)
+  }
+
+  claim if decimal_of(text) is some(written) and written.is_readable() { result is not none }
+
   (whole, after_point) = text.cut('.')
   places = after_point else "0"
   if whole.is_empty() or places.is_empty() { return none }
@@ -14,5 +23,6 @@ pub fn parse_decimal(text: Str) -> (Positive, Positive)? {
   var size = places.size
   while size > 0 and places[size - 1] == '0' { size -= 1 }
 
+  proof zeros_change_nothing(whole, places, size)
   (try parse_positive(whole + places[..size]), try 10.checked_pow(size))
 }

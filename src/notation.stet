@@ -1,5 +1,6 @@
 // What the values in an option string mean, as README.md gives them, for claims to use. It shares
 // no code with the readers, so that a slip in one of those can't change both.
+import ./steps { FrameSize, Step }
 
 // A number as it was written, which may not be in lowest terms.
 pub spec data Fraction { numerator: Int, denominator: Int }
@@ -40,4 +41,61 @@ pub spec fn number_of(text: [u8]) -> Fraction? {
   (above, some(below)) = text.cut('/') else return decimal_of(text)
   if not is_digits(above) or not is_digits(below) { return none }
   Fraction { numerator: value_of_digits(above, 10), denominator: value_of_digits(below, 10) }
+}
+
+// A width and a height.
+pub spec fn size_of(text: [u8]) -> (Int, Int)? {
+  if text == "360p" { return (640, 360) }
+  if text == "720p" { return (1280, 720) }
+  if text == "1080p" { return (1920, 1080) }
+  if text == "2160p" or text == "4k" { return (3840, 2160) }
+
+  (width, some(height)) = text.cut('x') else return none
+  if not is_digits(width) or not is_digits(height) { return none }
+  (value_of_digits(width, 10), value_of_digits(height, 10))
+}
+
+pub spec fn spells_size(text: [u8], size: FrameSize) -> Bool {
+  size_of(text) is some((width, height)) and width == size.width and height == size.height
+}
+
+// A decimal, and the number that its suffix multiplies it by.
+pub spec fn bitrate_of(text: [u8]) -> (Fraction?, Int) {
+  if text.last() == 'k' { return (decimal_of(text[..text.size - 1]), 1000) }
+  if text.last() == 'M' { return (decimal_of(text[..text.size - 1]), 1_000_000) }
+  (decimal_of(text), 1)
+}
+
+pub spec fn spells_bitrate(text: [u8], bits_per_second: Int) -> Bool {
+  bitrate_of(text) is (some(written), unit) and written.equals(bits_per_second, unit)
+}
+
+// Whether an option with this key and value asks for `step`, which is one that the planner knows.
+pub spec fn spells_step(key: [u8], value: [u8]?, step: Step) -> Bool {
+  opaque
+
+  text = value else return key == "deinterlace" and step is :deinterlace
+  match step {
+    :denoise(strength) =>
+      key == "denoise" and is_digits(text) and value_of_digits(text, 10) == strength
+    :crop(size) => key == "crop" and spells_size(text, size)
+    :scale(size) => key == "scale" and spells_size(text, size)
+    :fps(rate) => key == "fps" and rate_of(text) is some(written) and rate.is_exactly(written)
+    :encode(:h264, bits) => (key == "h264" or key == "avc") and spells_bitrate(text, bits)
+    :encode(:h265, bits) => (key == "h265" or key == "hevc") and spells_bitrate(text, bits)
+    :encode(:av1, bits) => key == "av1" and spells_bitrate(text, bits)
+    :deinterlace | :unknown(_) => false
+  }
+}
+
+// Whether a value that spells `step` is within the limits on digits and on rates.
+pub spec fn is_within_limits(value: [u8]?, step: Step) -> Bool {
+  text = value else return true
+  match step {
+    :fps(_) => rate_of(text) is some(rate)
+      and rate.is_readable()
+      and rate.numerator <= 1_000_000 * rate.denominator
+    :encode(_, _) => bitrate_of(text) is (some(written), _) and written.is_readable()
+    :deinterlace | :denoise(_) | :crop(_) | :scale(_) | :unknown(_) => true
+  }
 }

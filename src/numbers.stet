@@ -13,6 +13,10 @@ pub fn parse_decimal(text: Str) -> (Positive, Positive)? {
     decimal_of(text) is some(written) and written.denominator > 0 and written.equals(units, scale)
   }
 
+  claim if result is some((units, scale)) {
+    is_power_of_ten(scale) and (scale == 1 or units % 10 != 0)
+  }
+
   claim if decimal_of(text) is some(written) and written.is_readable() { result is not none }
 
   (whole, after_point) = text.cut('.')
@@ -23,6 +27,13 @@ pub fn parse_decimal(text: Str) -> (Positive, Positive)? {
   var size = places.size
   while size > 0 and places[size - 1] == '0' { size -= 1 }
 
+  proof powers_are_powers(size)
   proof zeros_change_nothing(whole, places, size)
   (try parse_positive(whole + places[..size]), try 10.checked_pow(size))
+}
+
+pub spec fn is_power_of_ten(number: Int) -> Bool {
+  decreases max(number, 0)
+
+  number == 1 or (number > 1 and number % 10 == 0 and is_power_of_ten(number / 10))
 }

@@ -1,7 +1,12 @@
 // The steps that a job can ask for. Two spellings of the same work give equal Steps.
 import ./frame_rate { FrameRate }
+import ./notation {
+  bitrate_of, decimal_of, is_within_limits, spells_bitrate, spells_size, spells_step,
+}
 import ./numbers { Positive }
 import ./options { Mistake, Option }
+
+part proofs/steps
 
 pub type Dimension = Int where 1 <= it <= 65_536
 pub type Strength = Int where 1 <= it <= 10
@@ -20,6 +25,16 @@ pub type Step =
 pub type StepKey = deinterlace | denoise | crop | scale | fps | h264 | avc | h265 | hevc | av1
 
 pub fn read_step<K>(key: StepKey, option: Option<K>) -> Step {
+  // The step is the one that the option's key and all of its value ask for.
+  claim if succeeds { spells_step(key.name, option.value, result) }
+
+  // An option that asks for a step isn't refused, unless it's beyond the limits.
+  claim every step: Step {
+    if spells_step(key.name, option.value, step) and is_within_limits(option.value, step) {
+      succeeds
+    }
+  }
+
   match key {
     :deinterlace => {
       if option.value is not none { fail Mistake { message: "{option.text}: expected no value" } }
@@ -60,6 +75,8 @@ table expand_size_name(text: Str) -> Str {
 }
 
 fn parse_size(text: Str) -> FrameSize? {
+  claim every size: FrameSize { (result == size) == spells_size(text, size) }
+
   (width, height) = expand_size_name(text).cut('x')
   FrameSize { width: try parse_dimension(width), height: try parse_dimension(try height) }
 }
@@ -67,6 +84,11 @@ fn parse_size(text: Str) -> FrameSize? {
 fn parse_dimension(text: Str) -> Dimension? { Dimension.of(try text.parse_digits(10)) }
 
 fn parse_bitrate(text: Str) -> Positive? {
+  claim if result is some(bits) { spells_bitrate(text, bits) }
+  claim if bitrate_of(text) is (some(written), _) and written.is_readable() and result is none {
+    every bits: Positive { not spells_bitrate(text, bits) }
+  }
+
   if text.strip_suffix("k") is some(number) { return parse_multiple(number, 1000) }
   if text.strip_suffix("M") is some(number) { return parse_multiple(number, 1_000_000) }
   parse_multiple(text, 1)
@@ -74,7 +96,23 @@ fn parse_bitrate(text: Str) -> Positive? {
 
 // Returns a decimal times `unit`, if that's a whole number.
 fn parse_multiple(text: Str, unit: Positive) -> Positive? {
+  proved require unit == 1 or unit == 1000 or unit == 1_000_000
+  claim if result is some(number) {
+    decimal_of(text) is some(written) and written.equals(number, unit)
+  }
+
+  claim if decimal_of(text) is some(written) and written.is_readable() and result is none {
+    every number: Positive { not written.equals(number, unit) }
+  }
+
   (digits, divisor) = try numbers.parse_decimal(text)
+  prove every number: Positive {
+    if decimal_of(text) is some(written) and written.equals(number, unit) {
+      digits * unit == number * divisor
+    }
+  }
+
+  proof only_whole_if_places_fit(digits, divisor, unit)
   if unit % divisor != 0 { return none }
   Positive.of(try digits.checked_mul(unit / divisor))
 }

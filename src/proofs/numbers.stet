@@ -14,3 +14,5 @@ proof fn zeros_change_nothing(whole: [u8], places: [u8], kept: Int) {
 
   if kept < places.size { zeros_change_nothing(whole, places[..places.size - 1], kept) }
 }
+
+proof fn powers_are_powers(exponent: Size) { claim is_power_of_ten(10.power(exponent)) }

@@ -47,3 +47,14 @@ test "a wrong answer from C is never used" {
   Getsubopt.split.answer_next([Suboption { key_index: 0, value: "30" }])
   expect tasks.isolated(() => split_pairs("fps=30x").size) fails
 }
+
+test "an answer from C that misses a comma or a known key is never used" {
+  sim.allow_panics(1)
+  missed_comma: List<Suboption> = [Suboption { key_index: 0, value: "30,fast" }]
+  missed_key: List<Suboption> = [
+    Suboption { key_index: 0, value: "30" },
+    Suboption { key_index: none, value: "fast" },
+  ]
+  Getsubopt.split.answer_next(each(missed_comma, missed_key))
+  expect tasks.isolated(() => split_pairs("fps=30,fast").size) fails
+}

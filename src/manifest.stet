@@ -2,9 +2,12 @@
 import settings
 import ./frame_rate { FrameRate }
 import ./jobs { Job, Seconds, Source, Worker }
+import ./notation { ask_for, describe_source, describe_worker, names_source }
 import ./numbers { Positive }
 import ./options { Mistake, Option }
 import ./steps { FrameSize, Step, StepKey }
+
+part proofs/manifest
 
 pub type Manifest {
   pub readonly workers: Map<Text, Worker> = Map(),
@@ -31,6 +34,10 @@ pub fn Manifest.new() -> Manifest { Manifest {} }
 
 // Adds a line such as "job web source=dune.mov,scale=720p". It can refer to the lines before it.
 pub fn Manifest.add_line(edit self, line: [u8]) {
+  // No line changes or removes what an earlier one declared.
+  claim keeps(@workers, old @workers) and keeps(@sources, old @sources)
+  claim keeps(@presets, old @presets) and keeps(@jobs, old @jobs)
+
   text = line.utf8() else fail Mistake { message: "the line isn't UTF-8" }
   if text.is_blank() or text.trim_start().starts_with("#") { return }
   if text.char_list().any(char => char != '\t' and char.is_unsafe_to_print()) {
@@ -39,6 +46,38 @@ pub fn Manifest.add_line(edit self, line: [u8]) {
 
   [kind, name, option_string] = text.words().list()
     else fail Mistake { message: "expected KIND NAME OPTIONS, with no spaces among the options" }
+
+  @add_declaration(kind, name, option_string)
+}
+
+fn Manifest.add_declaration(edit self, kind: Str, name: Str, option_string: Str) {
+  require not option_string.is_empty()
+
+  spec written = option_string.bytes.parts(',')
+
+  // A job is added after the others, with the source and the steps that it asks for.
+  claim if succeeds and kind == "job" {
+    @jobs.entry_list().last() is some(added)
+      and @jobs.entry_list() == (old @jobs).entry_list() + [added]
+      and added.value.name == name
+      and names_source(written, @sources, added.value.source)
+      and ask_for(written, @presets, added.value.steps)
+  } else {
+    identical(@jobs, old @jobs)
+  }
+
+  // A preset stands for the steps that its own options ask for.
+  claim if succeeds and kind == "preset" {
+    @presets.get(name) is some(preset) and ask_for(written, old @presets, preset)
+  }
+
+  claim if succeeds and kind == "source" {
+    @sources.get(name) is some(source) and source.name == name and describe_source(written, source)
+  }
+
+  claim if succeeds and kind == "worker" {
+    @workers.get(name) is some(worker) and worker.name == name and describe_worker(written, worker)
+  }
 
   match kind {
     "worker" => declare(edit @workers, name, read_worker(name, option_string))
@@ -55,12 +94,20 @@ pub fn Manifest.add_line(edit self, line: [u8]) {
   }
 }
 
+spec fn keeps<T>(after: Map<Text, T>, before: Map<Text, T>) -> Bool {
+  before.entry_list().is_prefix_of(after.entry_list())
+}
+
 fn declare<T>(edit declared: Map<Text, T>, name: Str, take value: T) {
   if declared.has(name) { fail Mistake { message: "{name} is already declared" } }
   declared[name] = value
 }
 
 fn read_worker(name: Str, text: Str) -> Worker {
+  claim if succeeds {
+    result.name == name and describe_worker(text.bytes.parts(','), result)
+  }
+
   given = split_known(text, WorkerKey.all, key => key.name)
   memory = only_one(given, :memory, "memory")
   Worker { name, memory_mib: memory.parse_value("1MiB or more, such as 8GiB", parse_mebibytes) }
@@ -72,6 +119,10 @@ fn parse_mebibytes(text: Str) -> Positive? {
 }
 
 fn read_source(name: Str, text: Str) -> Source {
+  claim if succeeds {
+    result.name == name and describe_source(text.bytes.parts(','), result)
+  }
+
   given = split_known(text, SourceKey.all, key => key.name)
   size = steps.read_size(only_one(given, :size, "size"))
   rate = steps.read_rate(only_one(given, :fps, "fps"))
@@ -81,7 +132,9 @@ fn read_source(name: Str, text: Str) -> Source {
 }
 
 fn Manifest.read_preset(self, text: Str) -> List<Step> {
-  given = split_nonempty(text, job_keys, JobKey.text)
+  claim if succeeds and not text.is_empty() { ask_for(text.bytes.parts(','), @presets, result) }
+
+  given = split_steps(text)
   if given.any(option => option.key == :source or option.key == :preset) {
     fail Mistake { message: "a preset can only list steps" }
   }
@@ -90,7 +143,13 @@ fn Manifest.read_preset(self, text: Str) -> List<Step> {
 }
 
 fn Manifest.read_job(self, name: Str, text: Str) -> Job {
-  given = split_nonempty(text, job_keys, JobKey.text)
+  claim if succeeds {
+    result.name == name and ask_for(text.bytes.parts(','), @presets, result.steps)
+  }
+
+  claim if succeeds { names_source(text.bytes.parts(','), @sources, result.source) }
+
+  given = split_steps(text)
   source = look_up(@sources, only_one(given, :source, "source"))
   job = Job { name, source, steps: @read_steps(given) }
   check_crops(job)
@@ -111,8 +170,13 @@ fn check_crops(job: Job) {
 
 // Returns the steps in the order that they're written, with each preset's steps in its place.
 fn Manifest.read_steps(self, given: [Option<JobKey>]) -> List<Step> {
+  proved require every option in given { has_right_key(option) }
+  claim if succeeds { ask_for(texts_of(given), @presets, result) }
+
   var requested = List<Step>()
-  for option in given {
+  for done, option in given {
+    invariant ask_for(texts_of(given)[..done], @presets, requested)
+
     match option.key {
       some(:source) => {}
       some(:preset) => requested.append(look_up(@presets, option))
@@ -129,10 +193,32 @@ fn look_up<K, T: Copy + Owned>(declared: Map<Text, T>, option: Option<K>) -> T {
 }
 
 fn only_one<K: Equal + Copy>(given: [Option<K>], key: K, name: Str) -> Option<K> {
+  claim if succeeds {
+    result.key == key and any each in given { identical(each, result) }
+  }
+
+  claim if succeeds {
+    every each in given {
+      if each.key == key { identical(each, result) }
+    }
+  }
+
   [option] = given.filter(each => each.key == key)
     else fail Mistake { message: "{name} has to be given exactly once" }
 
   option
+}
+
+fn split_steps(text: Str) -> List<Option<JobKey>> {
+  claim if succeeds and (text.size > 0 or result.size > 0) {
+    texts_of(result) == text.bytes.parts(',')
+  }
+
+  claim if succeeds {
+    every option in result { has_right_key(option) }
+  }
+
+  split_nonempty(text, job_keys, JobKey.text)
 }
 
 fn split_known<K: Copy>(text: Str, keys: [K], name_of: fn(K) -> Text) -> List<Option<K>> {

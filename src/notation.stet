@@ -1,5 +1,7 @@
 // What the values in an option string mean, as README.md gives them, for claims to use. It shares
 // no code with the readers, so that a slip in one of those can't change both.
+import settings
+import ./jobs { Source, Worker }
 import ./steps { FrameSize, Step }
 
 // A number as it was written, which may not be in lowest terms.
@@ -98,4 +100,93 @@ pub spec fn is_within_limits(value: [u8]?, step: Step) -> Bool {
     :encode(_, _) => bitrate_of(text) is (some(written), _) and written.is_readable()
     :deinterlace | :denoise(_) | :crop(_) | :scale(_) | :unknown(_) => true
   }
+}
+
+// Whether an option asks for `step`. One with an unknown key stands for itself.
+pub spec fn option_spells(option: [u8], step: Step) -> Bool {
+  opaque
+
+  (key, value) = option.cut('=')
+  if is_step_key(key) {
+    spells_step(key, value, step)
+  } else {
+    step is :unknown(kept) and kept == option
+  }
+}
+
+pub spec fn is_step_key(key: [u8]) -> Bool {
+  key == "deinterlace"
+    or key == "denoise"
+    or key == "crop"
+    or key == "scale"
+    or key == "fps"
+    or key == "h264"
+    or key == "avc"
+    or key == "h265"
+    or key == "hevc"
+    or key == "av1"
+}
+
+// Whether these options ask for just the steps in `path`, in order, with each preset's steps in its
+// place.
+pub spec fn ask_for(options: [[u8]], presets: Map<Text, List<Step>>, path: [Step]) -> Bool {
+  decreases options.size
+
+  last = options.last() else return path.size == 0
+  earlier = options[..options.size - 1]
+  (key, value) = last.cut('=')
+  if key == "source" { return ask_for(earlier, presets, path) }
+  if key == "preset" {
+    preset = declared_as(presets, value) else return false
+    start = path.size - preset.size
+    return start >= 0 and path[start..] == preset and ask_for(earlier, presets, path[..start])
+  }
+
+  step = path.last() else return false
+  option_spells(last, step) and ask_for(earlier, presets, path[..path.size - 1])
+}
+
+// Whether one of the options names a source, and each that does names this one.
+pub spec fn names_source(options: [[u8]], sources: Map<Text, Source>, source: Source) -> Bool {
+  (any option in options { option.cut('=').0 == "source" }) and every option in options {
+    if option.cut('=').0 == "source" { declared_as(sources, option.cut('=').1) == source }
+  }
+}
+
+pub spec fn describe_source(options: [[u8]], source: Source) -> Bool {
+  (any option in options {
+    value_for(option, "size") is some(text) and spells_size(text, source.size)
+  })
+    and (any option in options {
+      value_for(option, "fps") is some(text)
+        and rate_of(text) is some(written)
+        and source.rate.is_exactly(written)
+    })
+    and any option in options {
+      value_for(option, "seconds") is some(text)
+        and is_digits(text)
+        and value_of_digits(text, 10) == source.seconds
+    }
+}
+
+// Whether the worker has the memory that's written, rounded down to a MiB.
+pub spec fn describe_worker(options: [[u8]], worker: Worker) -> Bool {
+  any option in options {
+    value_for(option, "memory") is some(text)
+      and is_text(text)
+      and settings.SizeBase.decimal.parse_size(text) is some(bytes)
+      and 0 <= bytes - worker.memory_mib * 1_048_576 < 1_048_576
+  }
+}
+
+spec fn value_for(option: [u8], key: [u8]) -> [u8]? {
+  (name, value) = option.cut('=')
+  if name == key { value } else { none }
+}
+
+spec fn is_text(bytes: [u8]) -> Bool { bytes.size <= Size.max_items() and is_utf8(bytes) }
+
+spec fn declared_as<T: Copy>(declared: Map<Text, T>, name: [u8]?) -> T? {
+  bytes = try name
+  if is_text(bytes) { declared.get(bytes) } else { none }
 }

@@ -12,7 +12,7 @@ pub type Option<K> {
 pub fn split<K: Copy>(text: Str, keys: [K], name_of: fn(K) -> Text) -> List<Option<K>> {
   require not text.has(0)
 
-  claim if not text.is_empty() {
+  claim if text.size > 0 or result.size > 0 {
     result.map(option => option.text.bytes) == text.bytes.parts(',')
   }
 

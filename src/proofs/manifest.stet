@@ -1,0 +1,14 @@
+part of manifest
+
+spec fn texts_of(given: [Option<JobKey>]) -> [[u8]] { given.map(option => option.text.bytes) }
+
+// Whether an option's key and value are those that its text has.
+spec fn has_right_key(option: Option<JobKey>) -> Bool {
+  (name, value) = option.text.bytes.cut('=')
+  match option.key {
+    some(:source) => name == "source" and value == option.value
+    some(:preset) => name == "preset" and value == option.value
+    some(:step(key)) => name == key.name and value == option.value
+    none => name != "source" and name != "preset" and not notation.is_step_key(name)
+  }
+}

@@ -1,5 +1,5 @@
 // Decoding the source takes 9.95 s, and encoding it 199.07 s.
-import ./fixtures { Request, jobs_of, workers_of }
+import ./fixtures { Request, SourceName, jobs_of, workers_of }
 import ./tree { Tree }
 
 fn two_encodings(memories_mib: [Int]) -> Text {
@@ -81,4 +81,71 @@ test "the printed plan gives each job what it asked for" (requests: List<Request
       expect outputs.count(output => output.decode_line == own[0].decode_line) == 1
     }
   }
+}
+
+// Each step is printed as it's written here. One that resizes the picture gives its new pixels.
+table Load | option: Str       | frames_held: Int | new_pixels: Int? {
+  enlarge  | "scale=3840x2160" | 4                | 3840 * 2160
+  shrink   | "scale=1280x720"  | 4                | 1280 * 720
+  crop     | "crop=640x360"    | 2                | 640 * 360
+  speed_up | "fps=60"          | 2                | none
+  h264     | "h264=1k"         | 60               | none
+  h265     | "h265=1k"         | 80               | none
+}
+
+fn memory_of(frames_held: Int, pixels: Int) -> Int {
+  16 + (frames_held * pixels * 3 / 2).ceil_div(1024 * 1024)
+}
+
+// The memory of each step of a printed path, by the part of the path that ends with that step.
+fn memory_along(path: Str) -> Map<Text, Int> {
+  var memory = Map<Text, Int>(), pixels = 1920 * 1080, so_far = ""
+  for step in path.split(',') {
+    so_far.add(",{step}")
+    if Load.all.first_where(each => each.option == step) is some(load) {
+      output = load.new_pixels else pixels
+      memory[so_far] = memory_of(load.frames_held, max(pixels, output))
+      pixels = output
+    } else {
+      expect step.starts_with("decode ")
+      memory[so_far] = memory_of(16, pixels)
+    }
+  }
+
+  memory
+}
+
+type Memory = Int where 1 <= it <= 2500
+
+test "each printed batch fits the worker that it's printed under" (
+  requests: List<(SourceName, List<Load>)>,
+  others: List<Memory>,
+  spare: u8,
+) {
+  paths =
+    requests.map(((source, loads)) => source.name + loads.map(load => ",{load.option}").join(""))
+  least = paths.map(path => memory_along("decode {path}").values().sum()).max() else 1
+  workers = workers_of(others.map(memory => Int(memory)) + [least + spare])
+  printed = render(Plan(jobs_of(paths.map(path => "source={path}")), workers), workers)
+
+  sections = printed.split_text("\n\n").list()
+  var outputs_seen = 0
+  for at, worker in workers {
+    batches = sections[at].split_text("  batch ").list()
+    expect batches[0].starts_with("worker w{at} ({worker.memory_mib.with_commas()} MiB)\n")
+    for batch in batches[1..] {
+      var memory = Map<Text, Int>()
+      for output in read_outputs(batch) {
+        outputs_seen += 1
+        for step, mib in memory_along(output.path) { memory[step] = mib }
+      }
+
+      needed = memory.values().sum()
+      expect needed <= worker.memory_mib
+      expect batch.contains(": {needed.with_commas()} MiB, ")
+      expect batch.lines().size == 1 + memory.size
+    }
+  }
+
+  expect outputs_seen == requests.size
 }

@@ -73,6 +73,10 @@ proof fn lowest_terms_are_unique(a: Int, b: Int, c: Int, d: Int) {
 
 pub FrameRate is Shown {
   fn text(self) -> Text {
+    claim rate_of(result) is some(written)
+      and written.numerator == @numerator
+      and written.denominator == @denominator
+
     if @denominator == 1 { "{@numerator}" } else { "{@numerator}/{@denominator}" }
   }
 }
@@ -92,6 +96,8 @@ pub fn FrameRate.parse(text: Str) -> FrameRate? {
   if rate.numerator.ceil_div(rate.denominator) > max_frames_per_second { return none }
   rate
 }
+
+pub spec fn FrameRate.is_reduced(self) -> Bool { is_in_lowest_terms(@numerator, @denominator) }
 
 pub spec fn FrameRate.is_exactly(self, written: Fraction) -> Bool {
   written.denominator > 0

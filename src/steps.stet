@@ -1,7 +1,7 @@
 // The steps that a job can ask for. Two spellings of the same work give equal Steps.
 import ./frame_rate { FrameRate }
 import ./notation {
-  bitrate_of, decimal_of, is_within_limits, spells_bitrate, spells_size, spells_step,
+  bitrate_of, decimal_of, is_within_limits, option_spells, spells_bitrate, spells_size, spells_step,
 }
 import ./numbers { Positive }
 import ./options { Mistake, Option }
@@ -118,12 +118,20 @@ fn parse_multiple(text: Str, unit: Positive) -> Positive? {
 }
 
 pub FrameSize is Shown {
-  fn text(self) -> Text { "{@width}x{@height}" }
+  fn text(self) -> Text {
+    claim spells_size(result, self)
+
+    "{@width}x{@height}"
+  }
 }
 
 // A step is printed as an option that asks for it.
 pub Step is Shown {
   fn text(self) -> Text {
+    claim self is :unknown(_)
+      or (self is :fps(rate) and not rate.is_reduced())
+      or option_spells(result, self)
+
     match self {
       :deinterlace => "deinterlace"
       :denoise(strength) => "denoise={strength}"

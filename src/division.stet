@@ -85,7 +85,13 @@ fn find_groups(groups: [Group], job_count: Size) -> List<Size> {
       if has_job(groups[..at], job) { found < groups.size and groups[found].jobs.has(job) }
     }
 
+    spec before = group_of_job
     for job in group.jobs { group_of_job[job] = at }
+
+    // Just this group's jobs have moved.
+    prove every job, found in group_of_job {
+      found == if group.jobs.has(job) { at } else { before[job] }
+    }
   }
 
   group_of_job

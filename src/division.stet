@@ -80,7 +80,6 @@ fn find_groups(groups: [Group], job_count: Size) -> List<Size> {
 
   var group_of_job = List<Size>.filled(job_count, 0)
   for at, group in groups {
-    invariant group_of_job.size == job_count
     invariant every job, found in group_of_job {
       if has_job(groups[..at], job) { found < groups.size and groups[found].jobs.has(job) }
     }
@@ -169,6 +168,7 @@ fn cut_to_fit(tree: Tree, capacity_mib: Int) -> List<Group> {
   finished
 }
 
+// Adds `cost` to each group's.
 fn charge(edit groups: [Group], cost: Cost) {
   claim every at, group in groups {
     group.jobs == (old groups)[at].jobs
@@ -211,6 +211,7 @@ fn pack(take groups: List<Group>, room_mib: Int, fork: ProofOnly<Fork>) -> List<
   packed.into_list()
 }
 
+// This and push_group are apart from pack, since its proof needs their claims.
 fn pop_smallest(edit packed: Heap<Group>) -> Group {
   claim every job: Size {
     times_grouped(packed.items(), job)
@@ -255,10 +256,8 @@ fn choose_workers(groups: [Group], workers: [Worker]) -> List<Size> {
 
   var loads = List.filled(workers.size, Cost {}), chosen = List<Size>()
   by_memory = List<Size>.filled_by(workers.size, at => at).sorted_by(at => workers[at].memory_mib)
-  prove every at in 0..workers.size {
-    any place in by_memory { place == at }
-  }
 
+  // The last worker is the largest, so the search below always leaves one.
   prove every worker in workers {
     worker.memory_mib <= workers[by_memory[by_memory.size - 1]].memory_mib
   }

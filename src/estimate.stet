@@ -108,7 +108,6 @@ pub fn path_costs(tree: Tree) -> List<Cost> {
 
   var costs = node_costs(tree)
   for at, node in tree.nodes {
-    invariant costs.size == tree.nodes.size
     invariant every done in 0..at { costs[done].memory_mib == memory_to(tree.nodes, done) }
     invariant every done in 0..at { costs[done].cpu_ns == time_to(tree.nodes, done) }
     invariant every left in at..costs.size { costs[left].cpu_ns == node_time(tree.nodes, left) }

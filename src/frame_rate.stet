@@ -23,7 +23,9 @@ pub fn FrameRate.new(frames: Positive, seconds: Positive) -> FrameRate {
     }
   } by {
     factor_of_quotient(frames, divisor, factor)
-    factor_of_quotient(seconds, divisor, factor)
+    factor_of_quotient(seconds, divisor, factor)  // So divisor * factor would divide both.
+
+    // It would then have to divide their greatest common divisor, which is smaller.
     prove divisor % (divisor * factor) != 0
   }
 

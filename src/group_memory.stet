@@ -51,7 +51,6 @@ pub proof fn own_tree_needs_no_more(own: Tree, whole: Tree, jobs: [Int]) {
 
   some_are_at_most_all(matched, shares)
   prove tree_memory(own.nodes) == matched.sum(at => shares.get(at) else 0)
-  prove memory_for(whole, jobs) == shares.sum()
 }
 
 pub proof fn one_job_needs_its_path(tree: Tree, job: Size) {
@@ -64,12 +63,6 @@ pub proof fn one_job_needs_its_path(tree: Tree, job: Size) {
 pub proof fn fewer_jobs_need_no_more(tree: Tree, fewer: [Int], more: [Int]) {
   require every job in fewer { more.has(job) }
   claim memory_for(tree, fewer) <= memory_for(tree, more)
-
-  sum_le(
-    range_list(0, tree.nodes.size),
-    node => share_of(tree, fewer, node),
-    node => share_of(tree, more, node),
-  )
 }
 
 // Two groups that both go through a node only need the path to it once.

@@ -59,10 +59,7 @@ proof fn joined_parts_split_again(parts: [[u8]]) {
   claim if parts.size > 0 { parts.join(",").parts(',') == parts }
   decreases parts.size
 
-  if parts.last() is some(last) {
-    joined_parts_split_again(parts[..parts.size - 1])
-    parts_join(parts[..parts.size - 1].join(","), ',', last)
-  }
+  if parts.last() is some(last) { joined_parts_split_again(parts[..parts.size - 1]) }
 }
 
 // Something that's wrong with the input, worded for the person who wrote it.

@@ -37,7 +37,7 @@ pub fn Plan.new(requests: [Job], workers: [Worker]) -> Plan {
     }
   }
 
-  // Nor is a worker or its memory.
+  // Each batch is on one of the given workers.
   claim if succeeds {
     every batch in result.batches { workers.has(batch.worker) }
   }

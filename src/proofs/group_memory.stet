@@ -71,8 +71,6 @@ proof fn counterpart_matches(own: Tree, whole: Tree, jobs: [Int], node: Size) {
     whole.outputs[jobs[user]].node,
     steps_to(own.nodes, node).size,
   )
-  prove steps_to(own.nodes, node) == steps_to(whole.nodes, other)
-  prove is_used_by(whole, jobs, other)
 }
 
 proof fn counterparts_differ(own: Tree, whole: Tree, jobs: [Int], a: Size, b: Size) {
@@ -97,6 +95,5 @@ proof fn some_are_at_most_all(picked: [Int], amounts: [Int]) {
     rest = picked[..picked.size - 1]
     others = amounts.with_item_at(last, 0)
     some_are_at_most_all(rest, others)
-    sum_same(rest, at => amounts.get(at) else 0, at => others.get(at) else 0)
   }
 }

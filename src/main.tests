@@ -1,5 +1,6 @@
 // These tests run the real main on a simulated machine.
 import server/scenarios { CommandResult, run_command, start_command }
+import ./fixtures { Request, declarations, jobs_of, workers_of }
 
 const example = """
   worker w memory=1GiB
@@ -30,6 +31,23 @@ test "a plan is made from a file or from standard input" with scenarios {
     expect run_command("in") == CommandResult { stdout }
     expect run_command("", input: example) == CommandResult { stdout }
     expect run_command("-", input: example.replace("\n", "\r\n")) == CommandResult { stdout }
+  })
+}
+
+test "every job and worker in the input reaches the plan" (requests: List<Request>) with scenarios {
+  workers = workers_of([300, 1_000_000, 700])
+  option_strings = requests.map(request => request.options()) + ["source=b"]
+
+  var input = "{declarations}\n"
+  for at, text in option_strings { input.add("job j{at} {text}\n") }
+  for worker in workers {
+    input.add("worker {worker.name} memory={worker.memory_mib}MiB\n")
+  }
+
+  expected = report.render(Plan(jobs_of(option_strings), workers), workers)
+  with_tool(() => {
+    outcome = run_command("", input: input)
+    expect outcome.exit_code == 0 and outcome.stdout == expected
   })
 }
 

@@ -26,6 +26,11 @@ test "a worker's memory is rounded down" {
   expect workers.values().map(worker => worker.memory_mib) == [2048, 1907]
 }
 
+test "a line is only a comment if it starts with #" {
+  read = manifest_of("#job x source=a\njob take#2 source=a,color=#fff").jobs.values()
+  expect read.map(job => job.name) == ["take#2"] and read[0].steps == [:unknown("color=#fff")]
+}
+
 test "a line of the wrong form is refused" {
   expect mistake_in("task x source=a") == "task: expected worker, source, preset or job"
   expect mistake_in("job x source=a,fps=30\0x") == "the line has a control character"

@@ -31,6 +31,22 @@ test "a step that's repeated for lack of memory isn't counted as saved" {
   expect text.ends_with("Estimated saving: 0 steps, 0h00m00s of CPU time (0.0%)\n")
 }
 
+test "a job with no steps only counts its decoding" {
+  workers = workers_of([64])
+  expect savings(Plan(jobs_of(["source=a", "source=a", "source=b"]), workers).batches) == """
+    Without sharing:  3 steps, 0h00m29s of CPU time
+    With this plan:   2 steps, 0h00m19s of CPU time
+    Estimated saving: 1 step, 0h00m09s of CPU time (33.3%)
+
+    """
+}
+
+test "a worker's longest batch is listed first" {
+  workers = workers_of([300])
+  printed = render(Plan(jobs_of(["source=a", "source=b,h264=1M"]), workers), workers)
+  expect read_outputs(printed).map(output => output.name) == ["j1", "j0"]
+}
+
 expect render(Plan([], []), []) == "There are no jobs.\n"
 expect cpu_time(90_061_999_999_999) == "25h01m01s of CPU time"
 

@@ -10,6 +10,8 @@ SPEC.md leaves these open. Each has the answer that the program gives today.
 - **What if the fleet can't hold everything at once?** A worker runs several batches in turn.
 - **Is a job with an unknown option still planned?** Yes, alone and with a warning. The option stays
   in its place as a step, which is assumed to cost as much as the costliest known one.
+- **Could an unknown option enlarge the picture?** It's assumed not to. If one does, its job needs
+  more memory than the plan says, and could overload its worker.
 - **Does one bad line stop the whole plan?** Yes, so that nobody runs a plan that lacks an output.
 - **What does a step really cost?** The figures in src/estimate.stet are guesses, and weren't
   measured. Memory limits are kept by those figures, so check them against the real fleet.
@@ -22,6 +24,7 @@ SPEC.md leaves these open. Each has the answer that the program gives today.
 5. A job with an unknown option is never merged with another.
 6. No worker is given more at once than its memory holds.
 7. A number is read whole or refused: `fps=30x` is never taken for 30.
+8. There's a plan whenever every line is valid and each job fits on some worker.
 
 ## Other rules
 - A step that changes nothing, or repeats the one before it, is kept. So is a step after encoding.

@@ -75,23 +75,49 @@ The exit code is 0 for a plan, 1 if a line is wrong or a job fits on no worker, 
 argument or unreadable input, and 3 if the plan couldn't be written.
 
 ## What's proved
-These are about jobs after their lines have been read, and a plan before it's turned into text.
+**Reading.** These start from a line that has been split into its three words, and accepted.
+src/notation.stet says what each option means, apart from the code that reads it.
+- A job has the source that it names, and exactly the steps that its options ask for, in order, with
+  each preset's steps in its place. An option with an unknown key is kept as it was written.
+- A size, rate, strength, bitrate or length is exactly what all of its text spells, and so is a name
+  such as `pal` or `720p`. A worker's memory is what Stet's library reads, rounded down to a MiB.
+- Two frame rates match if and only if their texts spell the same number.
+- A step's value isn't refused if it's well formed, in range and has no number of over 18 digits.
+- No line changes or removes what an earlier one declared.
+
+**Planning.** These start from lists of jobs and workers, and stop before the plan becomes text.
 - Each output gets exactly its job's steps, in order, from its job's source.
-- A plan has every job exactly once, and nothing else as an output.
+- A plan has every job exactly once, no other output, and no step that no output needs.
 - Two outputs only share a step if their sources and all earlier steps agree.
 - A job with an unknown option shares no step, not even decoding.
 - No work is done twice within a batch, apart from that of jobs with unknown options.
-- Two frame rates, once read as fractions, match if and only if they're the same number.
+- Each batch is on one of the given workers, and its estimated memory is within that worker's limit.
+- There's a plan if and only if each job, by itself, fits on some worker. A refusal names a job that
+  doesn't. Planning always ends, and only crashes if an estimate overflows or memory runs out.
+- A batch's estimated memory and time, and its jobs' time without sharing, are those that the model
+  in src/cost_model.stet gives.
+
+**Printing.** The text of a known step, by itself, is an option that asks for that step.
+
+The proofs rely on what Stet's library claims of its own functions, some of which it doesn't prove.
 
 ## What's checked on every run
-The program stops without a plan if either of these is false.
-- Each batch's estimated memory is within its worker's limit.
-- The pieces that `getsubopt` returns spell the option string again. The C code runs in a sandbox.
+Nothing is proved of the C code, which runs in a sandbox. The program stops without a plan unless
+the pieces that `getsubopt` returns spell the option string again, are split at every comma and have
+the right keys. The proofs about reading rest on that check. Arithmetic is checked for overflow too.
 
 ## What's only tested
-Reading lines and numbers, spotting unknown keys, expanding presets, the estimates' arithmetic and
-printing are tested. So is that there's a plan whenever each job fits on some worker, and that two
-batches only repeat a step if they wouldn't fit together.
+- Splitting the input into lines and words, skipping comments, and passing every job and worker on
+  to the planner.
+- That a valid line is accepted as a whole, and that one is refused for a repeated `source=`, a crop
+  that's too large or the like. So are the messages and the exit codes.
+- The rest of the printing, and the totals of the savings. Tests read generated plans back from
+  their text, to check each output's steps and each batch's memory.
+- That two batches only repeat a step if they wouldn't fit together, and which worker gets a batch
+  when several could hold it.
+- That the estimates for the largest source don't overflow.
 
-The division is greedy, so it may not save the most that's possible. The estimates use rough figures
-in src/estimate.stet, which weren't measured on a real encoder.
+The division is greedy, so it may not save the most that's possible. The estimates use rough
+figures, which weren't measured on a real encoder, so nothing shows that a real worker won't run
+out of memory. To change a figure, edit both src/estimate.stet and src/cost_model.stet, and then the
+tests' hand-worked numbers.

@@ -1,5 +1,5 @@
 // The plan that's printed: batches, each of which is a tree of steps for one worker.
-import ./cost_model { fits_on_some, path_memory, tree_memory }
+import ./cost_model { fits_on_some, tree_memory }
 import ./division { Division, jobs_in }
 import ./estimate
 import ./group_memory

@@ -115,7 +115,7 @@ the right keys. The proofs about reading rest on that check. Arithmetic is check
   their text, to check each output's steps and each batch's memory.
 - That two batches only repeat a step if they wouldn't fit together, and which worker gets a batch
   when several could hold it.
-- That the estimates for the largest source don't overflow.
+- That reading and printing don't crash, and the largest source's estimates don't overflow.
 
 The division is greedy, so it may not save the most that's possible. The estimates use rough
 figures, which weren't measured on a real encoder, so nothing shows that a real worker won't run

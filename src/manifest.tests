@@ -74,3 +74,8 @@ test "a crop has to fit in the picture that reaches it" {
   expect mistake_in("job x source=a,{crop},{crop},scale=720p") is none
   expect mistake_in("job x source=a,scale=720p,pad=4k,{crop}") is none
 }
+
+test "a number with a comma isn't read as far as the comma" {
+  option = each("fps=29,97", "h264=3,000k", "av1=2,5M", "scale=1920x1,080")
+  expect mistake_in("job x source=a,{option}") == "{option}: a number can't have a comma"
+}

@@ -79,3 +79,20 @@ test "a number with a comma isn't read as far as the comma" {
   option = each("fps=29,97", "h264=3,000k", "av1=2,5M", "scale=1920x1,080")
   expect mistake_in("job x source=a,{option}") == "{option}: a number can't have a comma"
 }
+
+test "a step is refused wherever a comma splits its digits" (step: Step) {
+  if step is :unknown(_) { return }
+  (key, some(value)) = "{step}".cut('=') else return
+  for at in 1..value.size {
+    if not value[at - 1].is_digit() or not value[at].is_digit() { continue }
+    option = "{key}={value[..at]},{value[at..]}"
+    expect mistake_in("job x {option},source=a") is not none
+    expect mistake_in("job x source=a,hdr,{option}") is not none
+    expect mistake_in("preset p {option}") is not none
+  }
+}
+
+test "an unknown option can start with a digit" {
+  written = each("fps=24,2pass", "denoise=3,10bit=1", "h264=1k,4k", "deinterlace,2", "pad=8,8")
+  expect steps_of("source=a,{written}") == written
+}

@@ -23,7 +23,7 @@ SPEC.md leaves these open. Each has the answer that the program gives today.
 4. Nearly equal frame rates stay distinct, and equal ones match however they're written.
 5. A job with an unknown option is never merged with another.
 6. No worker is given more at once than its memory holds.
-7. A number is read whole or refused: `fps=30x` is never taken for 30.
+7. A number is read whole or refused: `fps=30x` is never taken for 30, nor `fps=29,97` for 29.
 8. There's a plan whenever every line is valid and each job fits on some worker.
 
 ## Other rules

@@ -218,7 +218,27 @@ fn split_steps(text: Str) -> List<Option<JobKey>> {
     every option in result { has_right_key(option) }
   }
 
-  split_nonempty(text, job_keys, JobKey.text)
+  given = split_nonempty(text, job_keys, JobKey.text)
+  check_numbers_are_whole(given)
+  given
+}
+
+// getsubopt splits "fps=29,97" into a rate of 29 and an unknown option, which nobody means.
+fn check_numbers_are_whole(given: [Option<JobKey>]) {
+  for at in 1..given.size {
+    option = given[at - 1]
+    next = given[at].text
+    ends_in_digit = option.text.bytes.last() is some('0'..='9')
+    if option.key is some(:step(_)) and ends_in_digit and could_continue_number(next) {
+      fail Mistake { message: "{option.text},{next}: a number can't have a comma" }
+    }
+  }
+}
+
+// This is true of "97" or "000k", but not of a key such as "2pass".
+fn could_continue_number(text: Str) -> Bool {
+  text.get(0) is some('0'..='9')
+    and text.bytes.all(byte => byte is '0'..='9' | '.' | '/' | 'x' | 'k' | 'M')
 }
 
 fn split_known<K: Copy>(text: Str, keys: [K], name_of: fn(K) -> Text) -> List<Option<K>> {

@@ -96,3 +96,7 @@ test "an unknown option can start with a digit" {
   written = each("fps=24,2pass", "denoise=3,10bit=1", "h264=1k,4k", "deinterlace,2", "pad=8,8")
   expect steps_of("source=a,{written}") == written
 }
+
+test "a comment that ends with a carriage return doesn't hide the job after it" {
+  expect mistake_in("# for tv\rjob x source=a") == "the line has a control character"
+}

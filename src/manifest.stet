@@ -38,6 +38,9 @@ pub fn Manifest.add_line(edit self, line: [u8]) {
   claim keeps(@workers, old @workers) and keeps(@sources, old @sources)
   claim keeps(@presets, old @presets) and keeps(@jobs, old @jobs)
 
+  // What an editor may show as two lines is never taken for one, so a comment can't hide a job.
+  claim if succeeds { not notation.has_line_break(line) }
+
   text = line.utf8() else fail Mistake { message: "the line isn't UTF-8" }
   if text.is_blank() or text.trim_start().starts_with("#") { return }
   if text.char_list().any(char => char != '\t' and char.is_unsafe_to_print()) {

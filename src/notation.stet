@@ -179,6 +179,11 @@ pub spec fn describe_worker(options: [[u8]], worker: Worker) -> Bool {
   }
 }
 
+// Whether it has any of the characters at which Unicode requires a new line.
+pub spec fn has_line_break(text: [u8]) -> Bool {
+  any char in utf8_chars(text) { char is 0x0a..=0x0d | 0x85 | 0x2028 | 0x2029 }
+}
+
 spec fn value_for(option: [u8], key: [u8]) -> [u8]? {
   (name, value) = option.cut('=')
   if name == key { value } else { none }

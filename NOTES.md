@@ -32,7 +32,9 @@ SPEC.md leaves these open. Each has the answer that the program gives today.
 - Sources are the same only if their names are. A name can be declared once for each kind of line.
 - An unknown option in a preset keeps every job that uses it apart. On a worker or a source, it's a
   mistake.
-- An empty option, as after a last comma, is a mistake. So is a control character other than a tab.
+- An empty option, as after a last comma, is a mistake.
+- A control character other than a tab is a mistake, even in a comment or a blank line. So is a
+  Unicode line separator or direction mark. Lines end with LF or CR LF.
 - A crop that's larger than the picture is a mistake, unless an unknown option comes before it.
 - So that estimates can't overflow, a picture is at most 65,536 pixels each way, a rate at most a
   million frames a second, and a source at most a billion seconds.

@@ -42,11 +42,11 @@ pub fn Manifest.add_line(edit self, line: [u8]) {
   claim if succeeds { not notation.has_line_break(line) }
 
   text = line.utf8() else fail Mistake { message: "the line isn't UTF-8" }
-  if text.is_blank() or text.trim_start().starts_with("#") { return }
   if text.char_list().any(char => char != '\t' and char.is_unsafe_to_print()) {
     fail Mistake { message: "the line has a control character" }
   }
 
+  if text.is_blank() or text.trim_start().starts_with("#") { return }
   [kind, name, option_string] = text.words().list()
     else fail Mistake { message: "expected KIND NAME OPTIONS, with no spaces among the options" }
 

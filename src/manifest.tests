@@ -100,3 +100,8 @@ test "an unknown option can start with a digit" {
 test "a comment that ends with a carriage return doesn't hide the job after it" {
   expect mistake_in("# for tv\rjob x source=a") == "the line has a control character"
 }
+
+test "a crop is checked again once a step sets the size that an unknown option hid" {
+  expect mistake_in("job x source=a,hdr,{each("scale", "crop")}=360p,crop=4k")
+    == "crop=3840x2160: the picture is only 640x360 at that point"
+}

@@ -1,5 +1,6 @@
 // Reads the input, in which each line declares a worker, a source, a preset or a job.
 import settings
+import ./cost_model { size_after }
 import ./frame_rate { FrameRate }
 import ./jobs { Job, Seconds, Source, Worker }
 import ./notation { ask_for, describe_source, describe_worker, names_source }
@@ -65,6 +66,7 @@ fn Manifest.add_declaration(edit self, kind: Str, name: Str, option_string: Str)
       and added.value.name == name
       and names_source(written, @sources, added.value.source)
       and ask_for(written, @presets, added.value.steps)
+      and every at in 0..added.value.steps.size { not is_impossible_crop(added.value, at) }
   } else {
     identical(@jobs, old @jobs)
   }
@@ -159,7 +161,24 @@ fn Manifest.read_job(self, name: Str, text: Str) -> Job {
   job
 }
 
+// Whether an unknown option has had the last word on the picture's size.
+spec fn hides_size(path: [Step]) -> Bool {
+  any at, step in path {
+    step is :unknown(_)
+      and every later in at..path.size { path[later] is not (:crop(_) | :scale(_)) }
+  }
+}
+
+spec fn is_impossible_crop(job: Job, at: Int) -> Bool {
+  some(:crop(kept)) = job.steps.get(at) else return false
+  picture = size_after(job.source, job.steps[..at])
+  not hides_size(job.steps[..at]) and (kept.width > picture.width or kept.height > picture.height)
+}
+
 fn check_crops(job: Job) {
+  // A job is refused just if one of its crops is sure to be larger than the picture.
+  claim succeeds == every at in 0..job.steps.size { not is_impossible_crop(job, at) }
+
   var size = job.source.size
   for step in job.steps {
     if step is :unknown(_) { return }  // Nobody knows the size after this.

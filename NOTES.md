@@ -35,7 +35,8 @@ SPEC.md leaves these open. Each has the answer that the program gives today.
 - An empty option, as after a last comma, is a mistake.
 - A control character other than a tab is a mistake, even in a comment or a blank line. So is a
   Unicode line separator or direction mark. Lines end with LF or CR LF.
-- A crop that's larger than the picture is a mistake, unless an unknown option comes before it.
+- A crop that's larger than the picture is a mistake, unless there's an unknown option between it
+  and the last step that set the size, or the source.
 - So that estimates can't overflow, a picture is at most 65,536 pixels each way, a rate at most a
   million frames a second, and a source at most a billion seconds.
 - A number with too many digits to hold exactly is refused, and never rounded. A rate can have 18.

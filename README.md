@@ -83,6 +83,7 @@ src/notation.stet says what each option means, apart from the code that reads it
   such as `pal` or `720p`. A worker's memory is what Stet's library reads, rounded down to a MiB.
 - Two frame rates match if and only if their texts spell the same number.
 - A step's value isn't refused if it's well formed, in range and has no number of over 18 digits.
+- No job crops more than the picture has, unless an unknown option may have just resized it.
 - No line changes or removes what an earlier one declared.
 
 **Planning.** These start from lists of jobs and workers, and stop before the plan becomes text.
@@ -109,8 +110,8 @@ the right keys. The proofs about reading rest on that check. Arithmetic is check
 ## What's only tested
 - Splitting the input into lines and words, skipping comments, and passing every job and worker on
   to the planner.
-- That a valid line is accepted as a whole, and that one is refused for a repeated `source=`, a crop
-  that's too large or the like. So are the messages and the exit codes.
+- That a valid line is accepted as a whole, and that one is refused for a repeated `source=` or the
+  like. So are the messages and the exit codes.
 - The rest of the printing, and the totals of the savings. Tests read generated plans back from
   their text, to check each output's steps and each batch's memory.
 - That two batches only repeat a step if they wouldn't fit together, and which worker gets a batch

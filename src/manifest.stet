@@ -179,14 +179,19 @@ fn check_crops(job: Job) {
   // A job is refused just if one of its crops is sure to be larger than the picture.
   claim succeeds == every at in 0..job.steps.size { not is_impossible_crop(job, at) }
 
-  var size = job.source.size
-  for step in job.steps {
-    if step is :unknown(_) { return }  // Nobody knows the size after this.
-    if step is :crop(kept) and (kept.width > size.width or kept.height > size.height) {
+  var size = job.source.size, is_known = true
+  for done, step in job.steps {
+    invariant size == size_after(job.source, job.steps[..done])
+    invariant is_known == not hides_size(job.steps[..done])
+    invariant every at in 0..done { not is_impossible_crop(job, at) }
+
+    if is_known and step is :crop(kept) and (kept.width > size.width or kept.height > size.height) {
       fail Mistake { message: "{step}: the picture is only {size} at that point" }
     }
 
     size = step.output_size(size)
+    if step is :unknown(_) { is_known = false }
+    if step is :crop(_) | :scale(_) { is_known = true }
   }
 }
 

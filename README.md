@@ -75,8 +75,11 @@ The exit code is 0 for a plan, 1 if a line is wrong or a job fits on no worker, 
 argument or unreadable input, and 3 if the plan couldn't be written.
 
 ## What's proved
-**Reading.** These start from a line that has been split into its three words, and accepted.
-src/notation.stet says what each option means, apart from the code that reads it.
+**Reading.** These start from one line of the input. src/notation.stet says what each option means,
+apart from the code that reads it.
+- Only a blank line or a comment is skipped. Any other line is refused, and changes nothing, or adds
+  just the one declaration that it spells, under the name that's written.
+- A line with a stray line break, such as a lone CR, is refused, so a comment can't hide a job.
 - A job has the source that it names, and exactly the steps that its options ask for, in order, with
   each preset's steps in its place. An option with an unknown key is kept as it was written.
 - A size, rate, strength, bitrate or length is exactly what all of its text spells, and so is a name
@@ -108,8 +111,7 @@ the pieces that `getsubopt` returns spell the option string again, are split at 
 the right keys. The proofs about reading rest on that check. Arithmetic is checked for overflow too.
 
 ## What's only tested
-- Splitting the input into lines and words, skipping comments, and passing every job and worker on
-  to the planner.
+- Splitting the input into lines, and passing every job and worker on to the planner.
 - That a valid line is accepted as a whole, and that one is refused for a repeated `source=` or the
   like. So are the messages and the exit codes.
 - The rest of the printing, and the totals of the savings. Tests read generated plans back from

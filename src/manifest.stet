@@ -35,6 +35,14 @@ pub fn Manifest.new() -> Manifest { Manifest {} }
 
 // Adds a line such as "job web source=dune.mov,scale=720p". It can refer to the lines before it.
 pub fn Manifest.add_line(edit self, line: [u8]) {
+  // Only a blank line or a comment is skipped. Any other adds what its three words declare.
+  claim if fails or notation.is_blank_or_comment(line) {
+    identical(self, old self)
+  } else {
+    line.word_list() is [kind, name, written]
+      and @has_added(old self, kind, name, written.parts(','))
+  }
+
   // No line changes or removes what an earlier one declared.
   claim keeps(@workers, old @workers) and keeps(@sources, old @sources)
   claim keeps(@presets, old @presets) and keeps(@jobs, old @jobs)
@@ -56,32 +64,8 @@ pub fn Manifest.add_line(edit self, line: [u8]) {
 
 fn Manifest.add_declaration(edit self, kind: Str, name: Str, option_string: Str) {
   require not option_string.is_empty()
-
-  spec written = option_string.bytes.parts(',')
-
-  // A job is added after the others, with the source and the steps that it asks for.
-  claim if succeeds and kind == "job" {
-    @jobs.entry_list().last() is some(added)
-      and @jobs.entry_list() == (old @jobs).entry_list() + [added]
-      and added.value.name == name
-      and names_source(written, @sources, added.value.source)
-      and ask_for(written, @presets, added.value.steps)
-      and every at in 0..added.value.steps.size { not is_impossible_crop(added.value, at) }
-  } else {
-    identical(@jobs, old @jobs)
-  }
-
-  // A preset stands for the steps that its own options ask for.
-  claim if succeeds and kind == "preset" {
-    @presets.get(name) is some(preset) and ask_for(written, old @presets, preset)
-  }
-
-  claim if succeeds and kind == "source" {
-    @sources.get(name) is some(source) and source.name == name and describe_source(written, source)
-  }
-
-  claim if succeeds and kind == "worker" {
-    @workers.get(name) is some(worker) and worker.name == name and describe_worker(written, worker)
+  claim if succeeds {
+    @has_added(old self, kind, name, option_string.bytes.parts(','))
   }
 
   match kind {
@@ -96,6 +80,49 @@ fn Manifest.add_declaration(edit self, kind: Str, name: Str, option_string: Str)
       declare(edit @jobs, name, job)
     }
     else => fail Mistake { message: "{kind}: expected worker, source, preset or job" }
+  }
+}
+
+// Whether this is `before` with one more declaration, which is the one that these words ask for.
+spec fn Manifest.has_added(
+  self,
+  before: Manifest,
+  kind: [u8],
+  name: [u8],
+  written: [[u8]],
+) -> Bool {
+  if kind == "job" {
+    job = added_as(@jobs, before.jobs, name) else return false
+    identical(self, Manifest { ..before, jobs: @jobs })
+      and job.name == name
+      and names_source(written, before.sources, job.source)
+      and ask_for(written, before.presets, job.steps)
+      and every at in 0..job.steps.size { not is_impossible_crop(job, at) }
+  } else if kind == "preset" {
+    preset = added_as(@presets, before.presets, name) else return false
+    identical(self, Manifest { ..before, presets: @presets })
+      and ask_for(written, before.presets, preset)
+  } else if kind == "source" {
+    source = added_as(@sources, before.sources, name) else return false
+    identical(self, Manifest { ..before, sources: @sources })
+      and source.name == name
+      and describe_source(written, source)
+  } else {
+    worker = added_as(@workers, before.workers, name) else return false
+    kind == "worker"
+      and identical(self, Manifest { ..before, workers: @workers })
+      and worker.name == name
+      and describe_worker(written, worker)
+  }
+}
+
+// The value of `name`, if `after` is `before` with just that entry added at its end.
+spec fn added_as<T: Copy + Equal>(after: Map<Text, T>, before: Map<Text, T>, name: [u8]) -> T? {
+  added = try after.entry_list().last()
+  if after.entry_list() == before.entry_list() + [added] and added.key == name {
+    added.value
+  } else {
+    none
   }
 }
 

@@ -179,6 +179,11 @@ pub spec fn describe_worker(options: [[u8]], worker: Worker) -> Bool {
   }
 }
 
+pub spec fn is_blank_or_comment(line: [u8]) -> Bool {
+  (every char in utf8_chars(line) { is_blank_char(char) })
+    or (line.word_list().first() is some(word) and word.first() == '#')
+}
+
 // Whether it has any of the characters at which Unicode requires a new line.
 pub spec fn has_line_break(text: [u8]) -> Bool {
   any char in utf8_chars(text) { char is 0x0a..=0x0d | 0x85 | 0x2028 | 0x2029 }

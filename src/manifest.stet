@@ -160,6 +160,7 @@ fn read_source(name: Str, text: Str) -> Source {
   rate = steps.read_rate(only_one(given, :fps, "fps"))
   seconds = only_one(given, :seconds, "seconds")
     .parse_value("a whole number from 1 to 1000000000", n => Seconds.of(try n.parse_digits(10)))
+  proof each_option_has_one_key(given)
   Source { name, size, rate, seconds }
 }
 
@@ -256,6 +257,8 @@ fn only_one<K: Equal + Copy>(given: [Option<K>], key: K, name: Str) -> Option<K>
       if each.key == key { identical(each, result) }
     }
   }
+
+  claim succeeds == (given.count(each => each.key == key) == 1)
 
   [option] = given.filter(each => each.key == key)
     else fail Mistake { message: "{name} has to be given exactly once" }

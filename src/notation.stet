@@ -153,10 +153,12 @@ pub spec fn names_source(options: [[u8]], sources: Map<Text, Source>, source: So
   }
 }
 
+// Whether the options give the source's size, rate and length, and nothing else.
 pub spec fn describe_source(options: [[u8]], source: Source) -> Bool {
-  (any option in options {
-    value_for(option, "size") is some(text) and spells_size(text, source.size)
-  })
+  options.size == 3
+    and (any option in options {
+      value_for(option, "size") is some(text) and spells_size(text, source.size)
+    })
     and (any option in options {
       value_for(option, "fps") is some(text)
         and rate_of(text) is some(written)
@@ -171,12 +173,11 @@ pub spec fn describe_source(options: [[u8]], source: Source) -> Bool {
 
 // Whether the worker has the memory that's written, rounded down to a MiB.
 pub spec fn describe_worker(options: [[u8]], worker: Worker) -> Bool {
-  any option in options {
-    value_for(option, "memory") is some(text)
-      and is_text(text)
-      and settings.SizeBase.decimal.parse_size(text) is some(bytes)
-      and 0 <= bytes - worker.memory_mib * 1_048_576 < 1_048_576
-  }
+  options is [option]
+    and value_for(option, "memory") is some(text)
+    and is_text(text)
+    and settings.SizeBase.decimal.parse_size(text) is some(bytes)
+    and 0 <= bytes - worker.memory_mib * 1_048_576 < 1_048_576
 }
 
 pub spec fn is_blank_or_comment(line: [u8]) -> Bool {

@@ -12,3 +12,11 @@ spec fn has_right_key(option: Option<JobKey>) -> Bool {
     none => name != "source" and name != "preset" and not notation.is_step_key(name)
   }
 }
+
+proof fn each_option_has_one_key(given: [Option<SourceKey>]) {
+  require every option in given { option.key is not none }
+  claim given.size
+    == given.count(each => each.key == :size)
+      + given.count(each => each.key == :fps)
+      + given.count(each => each.key == :seconds)
+}

@@ -89,6 +89,7 @@ apart from the code that reads it.
 - A step's value isn't refused if it's well formed, in range and has no number of over 18 digits.
 - No job crops more than the picture has, unless an unknown option may have just resized it.
 - No line changes or removes what an earlier one declared.
+- The input is only accepted if it was read to its end, and no line was refused.
 
 **Planning.** These start from lists of jobs and workers, and stop before the plan becomes text.
 - Each output gets exactly its job's steps, in order, from its job's source.

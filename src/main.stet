@@ -24,6 +24,11 @@ fn tell(message: Str) { io.print_error("stepplan: {message}") }
 
 // Reports every bad line before it fails.
 fn read_manifest(file: cli.FileOrDash?) -> Manifest {
+  // Part of the input is never passed off as all of it.
+  claim if succeeds {
+    io.Reader.each_line returned _ and Manifest.add_line never failed
+  }
+
   var declared = Manifest(), line_number = 0, is_valid = true
   io.reader_or_stdin(file?.path()).each_line(line => {
     line_number += 1

@@ -51,6 +51,36 @@ test "every job and worker in the input reaches the plan" (requests: List<Reques
   })
 }
 
+const name_pieces: List<Text> = ["a", "Z", "7", ".", "/", "_", "#", ";", "=", "%", "É", "映"]
+
+test "names and unknown options are printed as they were written" (picks: List<u8>) with scenarios {
+  name = "N" + picks.map(pick => name_pieces[Int(pick) % name_pieces.size]).join("")
+  input = """
+    worker w{name} memory=1GiB
+    \tsource s{name}\tsize=1080p,fps=24,seconds=100
+    preset p{name} u{name}
+      job  j{name}  source=s{name},preset=p{name},v{name}
+    """
+  stdout_start = """
+    worker w{name} (1,024 MiB)
+      batch 1: 808 MiB, 0h33m20s of CPU time
+        decode s{name}
+        u{name} (unknown option)
+        v{name} (unknown option) => j{name}
+
+    """
+  stderr = """
+    stepplan: warning: job j{name} shares no steps, since u{name} is an unknown option
+    stepplan: warning: job j{name} shares no steps, since v{name} is an unknown option
+
+    """
+  with_tool(() => {
+    outcome = run_command("", input: input)
+    expect outcome.exit_code == 0 and outcome.stderr == stderr
+    expect outcome.stdout.starts_with(stdout_start)
+  })
+}
+
 test "every bad line is reported, and there's no plan" with scenarios {
   stderr = """
     stepplan: line 6: denoise=3x: expected a strength from 1 to 10

@@ -11,7 +11,20 @@ SPEC.md leaves these open. Each has the answer that the program gives today.
 - **Is a job with an unknown option still planned?** Yes, alone and with a warning. The option stays
   in its place as a step, which is assumed to cost as much as the costliest known one.
 - **Could an unknown option enlarge the picture?** It's assumed not to. If one does, its job needs
-  more memory than the plan says, and could overload its worker.
+  more memory than the plan says, and could overload its worker. From 360p, `pad=4k,crop=4k` is
+  planned at 118 MiB, but needs 1,502 if the crop is to fit. The alternatives are to refuse unknown
+  options, or to have a job state its largest picture.
+- **Where does a number end, if a comma and a digit follow it?** `fps=29,97` and `h264=3,000k` are
+  mistakes, since the rest has only digits and `./xkM`. So is `fps=24,4k`. But `fps=29,97fps` looks
+  just like `fps=24,2pass`, so it's 29 and an unknown option, with a warning. The alternative is to
+  refuse both.
+- **May a source's or a preset's name have a comma?** Yes, but no job can name it: `source=a,b` is
+  the source `a` and an unknown option. The alternative is to refuse the declaration.
+- **Is there a limit on a job's steps?** No. Presets multiply them, so 45 KB of input can take 3 GB
+  to plan, and some 200 million steps of the largest source would overflow the savings. It needs a
+  limit if strangers write the input.
+- **How large is the fleet?** Each batch looks at every worker that can hold it. 100,000 batches
+  take about a second on 200 workers, and 6 seconds on 20,000.
 - **Does one bad line stop the whole plan?** Yes, so that nobody runs a plan that lacks an output.
 - **What does a step really cost?** The figures in src/estimate.stet are guesses, and weren't
   measured. Memory limits are kept by those figures, so check them against the real fleet.
@@ -41,4 +54,5 @@ SPEC.md leaves these open. Each has the answer that the program gives today.
   million frames a second, and a source at most a billion seconds.
 - A number with too many digits to hold exactly is refused, and never rounded. A rate can have 18.
 - A worker's memory is rounded down to a MiB, and a step's is rounded up.
+- Equivalent jobs can be listed in different batches, if each batch needs their steps anyway.
 - The longest batch is placed first, on the least busy worker that can hold it.

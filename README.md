@@ -72,7 +72,8 @@ between them, and no spaces. Declare a source or a preset above the jobs that us
 | `h264=` or `avc=`, `h265=` or `hevc=`, `av1=` | bits per second: `800000`, `800k` or `0.8M` |
 
 The exit code is 0 for a plan, 1 if a line is wrong or a job fits on no worker, 2 for a wrong
-argument or unreadable input, and 3 if the plan couldn't be written.
+argument or unreadable input, and 3 if the plan couldn't be written. It's 141 if the plan's reader
+has gone, as after `| head`, and 101 if one of the checks on every run fails.
 
 ## What's proved
 **Reading.** These start from one line of the input. src/notation.stet says what each option means,
@@ -103,7 +104,8 @@ apart from the code that reads it.
 - A batch's estimated memory and time, and its jobs' time without sharing, are those that the model
   in src/cost_model.stet gives.
 
-**Printing.** The text of a known step, by itself, is an option that asks for that step.
+**Printing.** The text of a known step, by itself, is an option that asks for that step. For a
+frame rate, that takes lowest terms, which its one constructor is proved to give.
 
 The proofs rely on what Stet's library claims of its own functions, some of which it doesn't prove.
 
@@ -116,10 +118,12 @@ the right keys. The proofs about reading rest on that check. Arithmetic is check
 - Splitting the input into lines, and passing every job and worker on to the planner.
 - That a valid line is accepted as a whole, and that one is refused for a repeated `source=` or the
   like. So are the messages and the exit codes.
+- That a number with a comma, as in `fps=29,97`, is refused.
 - The rest of the printing, and the totals of the savings. Tests read generated plans back from
   their text, to check each output's steps and each batch's memory.
-- That two batches only repeat a step if they wouldn't fit together, and which worker gets a batch
-  when several could hold it.
+- That the plan saves anything: the proofs would allow a batch for each job. Tests check that two
+  batches only repeat a step if they wouldn't fit together, and which worker gets a batch when
+  several could hold it.
 - That reading and printing don't crash, and the largest source's estimates don't overflow.
 
 The division is greedy, so it may not save the most that's possible. The estimates use rough

@@ -22,7 +22,7 @@ pub fn FrameRate.new(frames: Positive, seconds: Positive) -> FrameRate {
       (frames / divisor) % factor != 0 or (seconds / divisor) % factor != 0
     }
   } by {
-    factor_of_quotient(frames, divisor, factor)
+    factor_of_quotient(frames, divisor, factor)   // Suppose that it divides both quotients.
     factor_of_quotient(seconds, divisor, factor)  // So divisor * factor would divide both.
 
     // It would then have to divide their greatest common divisor, which is smaller.

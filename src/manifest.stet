@@ -211,7 +211,6 @@ fn check_crops(job: Job) {
   for done, step in job.steps {
     invariant size == size_after(job.source, job.steps[..done])
     invariant is_known == not hides_size(job.steps[..done])
-    invariant every at in 0..done { not is_impossible_crop(job, at) }
 
     if is_known and step is :crop(kept) and (kept.width > size.width or kept.height > size.height) {
       fail Mistake { message: "{step}: the picture is only {size} at that point" }

@@ -142,3 +142,44 @@ test "damaged input gets a plan or a reason" (position: u16, new_byte: u8?) with
     }
   })
 }
+
+const big_worker = "worker big memory=8GiB"
+const short_source = "source a size=360p,fps=24,seconds=60"
+
+fn run_lines(lines: [Str]) -> CommandResult { run_command("", input: lines.join("\n") + "\n") }
+
+fn refusal(message: Str) -> CommandResult {
+  CommandResult { exit_code: 1, stderr: "stepplan: {message}\n" }
+}
+
+test "there's no plan if a comma may have cut a number short" with scenarios {
+  written = each("h264=3,000kbps", "fps=29,97fps", "fps=24,2pass")
+  refused = refusal("line 3: {written}: a number can't have a comma")
+  with_tool(() => {
+    expect run_lines([big_worker, short_source, "job j source=a,{written}"]) == refused
+    expect run_lines([big_worker, short_source, "preset p {written}", "job j source=a,h264=3M"])
+      == refused
+  })
+}
+
+test "an option can start with a digit in a preset, or after a unit" with scenarios {
+  job = "job j source=a,fps=24,preset=two,h265=3M,10bit"
+  stdout = """
+    worker big (8,192 MiB)
+      batch 1: 194 MiB, 0h02m53s of CPU time
+        decode a
+        fps=24
+        2pass (unknown option)
+        h265=3000k
+        10bit (unknown option) => j
+
+    Without sharing:  5 steps, 0h02m53s of CPU time
+    With this plan:   5 steps, 0h02m53s of CPU time
+    Estimated saving: 0 steps, 0h00m00s of CPU time (0.0%)
+
+    """
+  with_tool(() => {
+    outcome = run_lines([big_worker, short_source, "preset two 2pass", job])
+    expect outcome.exit_code == 0 and outcome.stdout == stdout and outcome.stderr.contains("10bit")
+  })
+}

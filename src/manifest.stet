@@ -3,7 +3,7 @@ import settings
 import ./cost_model { size_after }
 import ./frame_rate { FrameRate }
 import ./jobs { Job, Seconds, Source, Worker }
-import ./notation { ask_for, describe_source, describe_worker, names_source }
+import ./notation { ask_for, describe_source, describe_worker, may_cut_a_step, names_source }
 import ./numbers { Positive }
 import ./options { Mistake, Option }
 import ./steps { FrameSize, Step, StepKey }
@@ -97,11 +97,13 @@ spec fn Manifest.has_added(
       and job.name == name
       and names_source(written, before.sources, job.source)
       and ask_for(written, before.presets, job.steps)
+      and not may_cut_a_step(written)
       and every at in 0..job.steps.size { not is_impossible_crop(job, at) }
   } else if kind == "preset" {
     preset = added_as(@presets, before.presets, name) else return false
     identical(self, Manifest { ..before, presets: @presets })
       and ask_for(written, before.presets, preset)
+      and not may_cut_a_step(written)
   } else if kind == "source" {
     source = added_as(@sources, before.sources, name) else return false
     identical(self, Manifest { ..before, sources: @sources })
@@ -273,6 +275,8 @@ fn split_steps(text: Str) -> List<Option<JobKey>> {
   claim if succeeds {
     every option in result { has_right_key(option) }
   }
+
+  claim if succeeds { not may_cut_a_step(texts_of(result)) }
 
   given = split_nonempty(text, job_keys, JobKey.text)
   check_numbers_are_whole(given)

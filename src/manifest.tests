@@ -80,12 +80,13 @@ test "a number with a comma isn't read as far as the comma" {
   expect mistake_in("job x source=a,{option}") == "{option}: a number can't have a comma"
 }
 
-test "a step is refused wherever a comma splits its digits" (step: Step) {
+test "a step is refused wherever a comma splits its digits" (step: Step, ending: List<u8>) {
+  unit = ending.filter(byte => byte is '!'..='~' and byte != ',').utf8_lossy()
   if step is :unknown(_) { return }
   (key, some(value)) = "{step}".cut('=') else return
   for at in 1..value.size {
     if not value[at - 1].is_digit() or not value[at].is_digit() { continue }
-    option = "{key}={value[..at]},{value[at..]}"
+    option = "{key}={value[..at]},{value[at..]}{unit}"
     expect mistake_in("job x {option},source=a") is not none
     expect mistake_in("job x source=a,hdr,{option}") is not none
     expect mistake_in("preset p {option}") is not none

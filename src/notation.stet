@@ -127,6 +127,15 @@ pub spec fn is_step_key(key: [u8]) -> Bool {
     or key == "av1"
 }
 
+// Whether a known step ends at a comma that's between two digits, so it may have half its number.
+pub spec fn may_cut_a_step(options: [[u8]]) -> Bool {
+  any at in 1..options.size {
+    is_step_key(options[at - 1].cut('=').0)
+      and options[at - 1].last() is some('0'..='9')
+      and options[at].first() is some('0'..='9')
+  }
+}
+
 // Whether these options ask for just the steps in `path`, in order, with each preset's steps in its
 // place.
 pub spec fn ask_for(options: [[u8]], presets: Map<Text, List<Step>>, path: [Step]) -> Bool {

@@ -14,10 +14,6 @@ SPEC.md leaves these open. Each has the answer that the program gives today.
   more memory than the plan says, and could overload its worker. From 360p, `pad=4k,crop=4k` is
   planned at 118 MiB, but needs 1,502 if the crop is to fit. The alternatives are to refuse unknown
   options, or to have a job state its largest picture.
-- **Where does a number end, if a comma and a digit follow it?** `fps=29,97` and `h264=3,000k` are
-  mistakes, since the rest has only digits and `./xkM`. So is `fps=24,4k`. But `fps=29,97fps` looks
-  just like `fps=24,2pass`, so it's 29 and an unknown option, with a warning. The alternative is to
-  refuse both.
 - **May a source's or a preset's name have a comma?** Yes, but no job can name it: `source=a,b` is
   the source `a` and an unknown option. The alternative is to refuse the declaration.
 - **Is there a limit on a job's steps?** No. Presets multiply them, so 45 KB of input can take 3 GB
@@ -36,7 +32,8 @@ SPEC.md leaves these open. Each has the answer that the program gives today.
 4. Nearly equal frame rates stay distinct, and equal ones match however they're written.
 5. A job with an unknown option is never merged with another.
 6. No worker is given more at once than its memory holds.
-7. A number is read whole or refused: `fps=30x` is never taken for 30, nor `fps=29,97` for 29.
+7. A number is read whole or refused: `fps=30x` is never taken for 30, nor `fps=29,97` for 29. A comma
+   between two digits never cuts a known step's number short.
 8. There's a plan whenever every line is valid and each job fits on some worker.
 
 ## Other rules

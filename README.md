@@ -71,6 +71,11 @@ between them, and no spaces. Declare a source or a preset above the jobs that us
 | `fps=RATE` | `24`, `29.97`, `30000/1001`, `film`, `pal`, `ntsc` or `ntsc-film` |
 | `h264=` or `avc=`, `h265=` or `hevc=`, `av1=` | bits per second: `800000`, `800k` or `0.8M` |
 
+A number can't have a comma. So it's a mistake if a known step ends in a digit and the next option
+on its line begins with one, as in `fps=29,97fps`. That refuses `fps=24,2pass` too. To get round it,
+declare `preset two 2pass` and write `fps=24,preset=two`, or end the step with a letter, as in
+`fps=film,2pass` or `h264=3M,2pass`.
+
 The exit code is 0 for a plan, 1 if a line is wrong or a job fits on no worker, 2 for a wrong
 argument or unreadable input, and 3 if the plan couldn't be written. It's 141 if the plan's reader
 has gone, as after `| head`, and 101 if one of the checks on every run fails.
@@ -85,6 +90,7 @@ apart from the code that reads it.
   each preset's steps in its place. An option with an unknown key is kept as it was written.
 - A size, rate, strength, bitrate or length is exactly what all of its text spells, and so is a name
   such as `pal` or `720p`. A worker's memory is what Stet's library reads, rounded down to a MiB.
+- A comma between two digits never cuts a known step's number short.
 - No option of a source or a worker is ignored.
 - Two frame rates match if and only if their texts spell the same number.
 - A step's value isn't refused if it's well formed, in range and has no number of over 18 digits.
@@ -118,7 +124,6 @@ the right keys. The proofs about reading rest on that check. Arithmetic is check
 - Splitting the input into lines, and passing every job and worker on to the planner.
 - That a valid line is accepted as a whole, and that one is refused for a repeated `source=` or the
   like. So are the messages and the exit codes.
-- That a number with a comma, as in `fps=29,97`, is refused.
 - The rest of the printing, and the totals of the savings. Tests read generated plans back from
   their text, to check each output's steps and each batch's memory.
 - That the plan saves anything: the proofs would allow a batch for each job. Tests check that two

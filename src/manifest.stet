@@ -289,16 +289,10 @@ fn check_numbers_are_whole(given: [Option<JobKey>]) {
     option = given[at - 1]
     next = given[at].text
     ends_in_digit = option.text.bytes.last() is some('0'..='9')
-    if option.key is some(:step(_)) and ends_in_digit and could_continue_number(next) {
+    if option.key is some(:step(_)) and ends_in_digit and next.get(0) is some('0'..='9') {
       fail Mistake { message: "{option.text},{next}: a number can't have a comma" }
     }
   }
-}
-
-// This is true of "97" or "000k", but not of a key such as "2pass".
-fn could_continue_number(text: Str) -> Bool {
-  text.get(0) is some('0'..='9')
-    and text.bytes.all(byte => byte is '0'..='9' | '.' | '/' | 'x' | 'k' | 'M')
 }
 
 fn split_known<K: Copy>(text: Str, keys: [K], name_of: fn(K) -> Text) -> List<Option<K>> {

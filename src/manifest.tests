@@ -93,9 +93,21 @@ test "a step is refused wherever a comma splits its digits" (step: Step, ending:
   }
 }
 
-test "an unknown option can start with a digit" {
-  written = each("fps=24,2pass", "denoise=3,10bit=1", "h264=1k,4k", "deinterlace,2", "pad=8,8")
+test "an unknown option can start with a digit, unless a known step has just ended in one" {
+  written = each("h264=3000k,2pass", "h264=1k,4k", "deinterlace,2", "pad=8,8")
   expect steps_of("source=a,{written}") == written
+
+  refused = each("fps=24,2pass", "denoise=3,10bit=1")
+  expect mistake_in("job x source=a,{refused}") == "{refused}: a number can't have a comma"
+}
+
+test "a digit can follow a name or a preset that ends in one" {
+  read = manifest_of("""
+    source s1 size=4k,fps=24,seconds=1
+    preset p1 denoise=3
+    job x source=s1,2pass,preset=p1,10bit
+    """)
+  expect read.jobs.values()[0].steps.map(step => "{step}") == ["2pass", "denoise=3", "10bit"]
 }
 
 test "a comment that ends with a carriage return doesn't hide the job after it" {

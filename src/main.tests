@@ -183,3 +183,67 @@ test "an option can start with a digit in a preset, or after a unit" with scenar
     expect outcome.exit_code == 0 and outcome.stdout == stdout and outcome.stderr.contains("10bit")
   })
 }
+
+const small_worker = "worker small memory=256MiB"
+
+test "an unknown option doesn't excuse a crop that's too large" with scenarios {
+  message = "line 4: crop=3840x2160: the picture is only 640x360 at that point"
+    + "; if an unknown option makes it larger, say how large with largest=SIZE"
+  with_tool(() => {
+    expect run_lines([big_worker, small_worker, short_source, "job j source=a,pad=4k,crop=4k"])
+      == refusal(message)
+  })
+}
+
+test "a job that enlarges its picture goes to a worker that can hold it" with scenarios {
+  job = "job j source=a,pad=4k,crop=4k,largest=4k"
+  stdout = """
+    worker big (8,192 MiB)
+      batch 1: 1,502 MiB, 0h40m01s of CPU time
+        decode a
+        pad=4k (unknown option)
+        crop=3840x2160 => j
+
+    worker small (256 MiB)
+      idle
+
+    Without sharing:  3 steps, 0h40m01s of CPU time
+    With this plan:   3 steps, 0h40m01s of CPU time
+    Estimated saving: 0 steps, 0h00m00s of CPU time (0.0%)
+
+    """
+  stderr = "stepplan: warning: job j shares no steps, since pad=4k is an unknown option\n"
+  with_tool(() => {
+    expect run_lines([big_worker, small_worker, short_source, job])
+      == CommandResult { stdout, stderr }
+  })
+}
+
+test "there's no plan if a preset enlarges the picture beyond every worker" with scenarios {
+  job = "job j largest=3840x2160,source=a,preset=boxed,h264=3M"
+  with_tool(() => {
+    expect run_lines([small_worker, short_source, "preset boxed pad=4k", job]) == CommandResult {
+      exit_code: 1,
+      stderr: "stepplan: warning: job j shares no steps, since pad=4k is an unknown option\n"
+        + "stepplan: job j needs 2,190 MiB, and no worker has that much\n",
+    }
+  })
+}
+
+test "a job with largest and no unknown option shares its steps" with scenarios {
+  requests = "job x source=a,largest=4k,h264=3M\njob y source=a,avc=3000k"
+  stdout = """
+    worker big (8,192 MiB)
+      batch 1: 58 MiB, 0h00m13s of CPU time
+        decode a
+        h264=3000k => x => y
+
+    Without sharing:  4 steps, 0h00m27s of CPU time
+    With this plan:   2 steps, 0h00m13s of CPU time
+    Estimated saving: 2 steps, 0h00m13s of CPU time (50.0%)
+
+    """
+  with_tool(() => {
+    expect run_lines([big_worker, short_source, requests]) == CommandResult { stdout }
+  })
+}

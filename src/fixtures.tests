@@ -37,10 +37,11 @@ pub table Spelling | option: Str     | steps: Str {
 }
 
 pub type SourceName = a | b
-pub data Request { source: SourceName, spellings: List<Spelling> }
+pub data Request { source: SourceName, spellings: List<Spelling>, states_largest: Bool }
 
 pub fn Request.options(self) -> Text {
-  "source={@source.name}" + @spellings.map(spelling => ",{spelling.option}").join("")
+  largest = if @states_largest { ",largest=2048x1080" } else { "" }
+  "source={@source.name}{largest}" + @spellings.map(spelling => ",{spelling.option}").join("")
 }
 
 // Returns what the request should get, as in "decode a,fps=24".

@@ -202,11 +202,11 @@ spec fn hides_size(path: [Step]) -> Bool {
 spec fn is_impossible_crop(job: Job, at: Int) -> Bool {
   some(:crop(kept)) = job.steps.get(at) else return false
   picture = size_after(job.source, job.steps[..at])
-  not hides_size(job.steps[..at]) and (kept.width > picture.width or kept.height > picture.height)
+  kept.width > picture.width or kept.height > picture.height
 }
 
 fn check_crops(job: Job) {
-  // A job is refused just if one of its crops is sure to be larger than the picture.
+  // A job is refused just if one of its crops is larger than the picture that's paid for.
   claim succeeds == every at in 0..job.steps.size { not is_impossible_crop(job, at) }
 
   var size = job.source.size, is_known = true

@@ -107,6 +107,20 @@ table Load | option: Str       | frames_held: Int | new_pixels: Int? {
   speed_up | "fps=60"          | 2                | none
   h264     | "h264=1k"         | 60               | none
   h265     | "h265=1k"         | 80               | none
+  unknown  | "pad=4k"          | 120              | none
+}
+
+// These leave room for the crop.
+type Width = Int where 640 <= it <= 4096
+type Height = Int where 360 <= it <= 2160
+
+type LoadedJob { source: SourceName, loads: List<Load>, largest: (Width, Height)? }
+
+fn LoadedJob.path(self) -> Text { @source.name + @loads.map(load => ",{load.option}").join("") }
+
+fn LoadedJob.options(self) -> Text {
+  (width, height) = @largest else return "source={@path()}"
+  "source={@path()},largest={width}x{height}"
 }
 
 fn memory_of(frames_held: Int, pixels: Int) -> Int {
@@ -114,12 +128,14 @@ fn memory_of(frames_held: Int, pixels: Int) -> Int {
 }
 
 // The memory of each step of a printed path, by the part of the path that ends with that step.
-fn memory_along(path: Str) -> Map<Text, Int> {
+fn memory_along(path: Str, largest: (Width, Height)?) -> Map<Text, Int> {
   var memory = Map<Text, Int>(), pixels = 1920 * 1080, so_far = ""
   for step in path.split(',') {
     so_far.add(",{step}")
-    if Load.all.first_where(each => each.option == step) is some(load) {
-      output = load.new_pixels else pixels
+    option = step.trim_suffix(" (unknown option)")
+    if Load.all.first_where(each => each.option == option) is some(load) {
+      var output = load.new_pixels else pixels
+      if load is :unknown and largest is some((width, height)) { output = width * height }
       memory[so_far] = memory_of(load.frames_held, max(pixels, output))
       pixels = output
     } else {
@@ -134,15 +150,14 @@ fn memory_along(path: Str) -> Map<Text, Int> {
 type Memory = Int where 1 <= it <= 2500
 
 test "each printed batch fits the worker that it's printed under" (
-  requests: List<(SourceName, List<Load>)>,
+  requests: List<LoadedJob>,
   others: List<Memory>,
   spare: u8,
 ) {
-  paths =
-    requests.map(((source, loads)) => source.name + loads.map(load => ",{load.option}").join(""))
-  least = paths.map(path => memory_along("decode {path}").values().sum()).max() else 1
+  alone = requests.map(job => memory_along("decode {job.path()}", job.largest).values().sum())
+  least = alone.max() else 1
   workers = workers_of(others.map(memory => Int(memory)) + [least + spare])
-  printed = render(Plan(jobs_of(paths.map(path => "source={path}")), workers), workers)
+  printed = render(Plan(jobs_of(requests.map(job => job.options())), workers), workers)
 
   sections = printed.split_text("\n\n").list()
   var outputs_seen = 0
@@ -153,7 +168,8 @@ test "each printed batch fits the worker that it's printed under" (
       var memory = Map<Text, Int>()
       for output in read_outputs(batch) {
         outputs_seen += 1
-        for step, mib in memory_along(output.path) { memory[step] = mib }
+        job = requests[output.name[1..].to_int() else panic("jobs are named by their positions")]
+        for step, mib in memory_along(output.path, job.largest) { memory[step] = mib }
       }
 
       needed = memory.values().sum()

@@ -10,10 +10,6 @@ SPEC.md leaves these open. Each has the answer that the program gives today.
 - **What if the fleet can't hold everything at once?** A worker runs several batches in turn.
 - **Is a job with an unknown option still planned?** Yes, alone and with a warning. The option stays
   in its place as a step, which is assumed to cost as much as the costliest known one.
-- **Could an unknown option enlarge the picture?** It's assumed not to. If one does, its job needs
-  more memory than the plan says, and could overload its worker. From 360p, `pad=4k,crop=4k` is
-  planned at 118 MiB, but needs 1,502 if the crop is to fit. The alternatives are to refuse unknown
-  options, or to have a job state its largest picture.
 - **May a source's or a preset's name have a comma?** Yes, but no job can name it: `source=a,b` is
   the source `a` and an unknown option. The alternative is to refuse the declaration.
 - **Is there a limit on a job's steps?** No. Presets multiply them, so 45 KB of input can take 3 GB
@@ -31,10 +27,12 @@ SPEC.md leaves these open. Each has the answer that the program gives today.
 3. A step is shared only when the source and all earlier steps agree.
 4. Nearly equal frame rates stay distinct, and equal ones match however they're written.
 5. A job with an unknown option is never merged with another.
-6. No worker is given more at once than its memory holds.
+6. No worker is given more at once than its memory holds, counting the picture that I stated.
 7. A number is read whole or refused: `fps=30x` is never taken for 30, nor `fps=29,97` for 29. A comma
    between two digits never cuts a known step's number short.
 8. There's a plan whenever every line is valid and each job fits on some worker.
+9. Stating `largest` never changes an output's steps, and never lets a job with an unknown option
+   share one.
 
 ## Other rules
 - A step that changes nothing, or repeats the one before it, is kept. So is a step after encoding.
@@ -45,8 +43,8 @@ SPEC.md leaves these open. Each has the answer that the program gives today.
 - An empty option, as after a last comma, is a mistake.
 - A control character other than a tab is a mistake, even in a comment or a blank line. So is a
   Unicode line separator or direction mark. Lines end with LF or CR LF.
-- A crop that's larger than the picture is a mistake, unless there's an unknown option between it
-  and the last step that set the size, or the source.
+- The message for a crop that's too large mentions `largest` just if an unknown option came after
+  the last `scale` or `crop`, or after the source if there was none.
 - So that estimates can't overflow, a picture is at most 65,536 pixels each way, a rate at most a
   million frames a second, and a source at most a billion seconds.
 - A number with too many digits to hold exactly is refused, and never rounded. A rate can have 18.

@@ -61,7 +61,7 @@ between them, and no spaces. Declare a source or a preset above the jobs that us
 | `worker` | `memory=8GiB`. `GB` and `G` are powers of 1,000 |
 | `source` | `size=SIZE`, `fps=RATE` and `seconds=N` |
 | `preset` | steps |
-| `job` | `source=NAME`, and any steps and `preset=NAME`s, in the order that they should run |
+| `job` | `source=NAME`, and any steps and `preset=NAME`s, in the order that they should run. It may have one `largest=SIZE`, anywhere |
 
 | Step | Value |
 |-|-|
@@ -75,6 +75,13 @@ A number can't have a comma. So it's a mistake if a known step ends in a digit a
 on its line begins with one, as in `fps=29,97fps`. That refuses `fps=24,2pass` too. To get round it,
 declare `preset two 2pass` and write `fps=24,preset=two`, or end the step with a letter, as in
 `fps=film,2pass` or `h264=3M,2pass`.
+
+The program can't know what an unknown option does, so it takes it to keep the picture's size. If one
+may enlarge it, give the job `largest=SIZE`, as in `pad=4k,h264=3M,largest=4k`. Each of that job's
+unknown options, including those from presets, is then taken to put out just that size, even if it
+reads a larger one. **The memory limits rest on that assumption, or on the size that you state.**
+Either way, a crop that's wider or taller than the picture so reckoned is a mistake. `largest` isn't
+a step, isn't printed and can't be in a preset. It changes nothing for a job with no unknown option.
 
 The exit code is 0 for a plan, 1 if a line is wrong or a job fits on no worker, 2 for a wrong
 argument or unreadable input, and 3 if the plan couldn't be written. It's 141 if the plan's reader
@@ -94,7 +101,9 @@ apart from the code that reads it.
 - No option of a source or a worker is ignored.
 - Two frame rates match if and only if their texts spell the same number.
 - A step's value isn't refused if it's well formed, in range and has no number of over 18 digits.
-- No job crops more than the picture has, unless an unknown option may have just resized it.
+- Each unknown option of a job gets the size that its `largest` spells, or none if it has none. The
+  estimates below count that size. `largest` adds no step, and no preset has it.
+- No job crops more than its picture has, as the estimates reckon it.
 - No line changes or removes what an earlier one declared.
 - The input is only accepted if it was read to its end, and no line was refused.
 
@@ -124,6 +133,7 @@ the right keys. The proofs about reading rest on that check. Arithmetic is check
 - Splitting the input into lines, and passing every job and worker on to the planner.
 - That a valid line is accepted as a whole, and that one is refused for a repeated `source=` or the
   like. So are the messages and the exit codes.
+- That `largest` is refused if it's repeated, or has a bad size in a job with no unknown option.
 - The rest of the printing, and the totals of the savings. Tests read generated plans back from
   their text, to check each output's steps and each batch's memory.
 - That the plan saves anything: the proofs would allow a batch for each job. Tests check that two

@@ -78,7 +78,7 @@ spec fn frames_held(step: Step?) -> Int {
     some(:denoise(_)) => 8
     some(:encode(:h264, _)) => 60
     some(:encode(:h265, _)) => 80
-    some(:encode(:av1, _) | :unknown(_)) => 120
+    some(:encode(:av1, _) | :unknown(_, _)) => 120
   }
 }
 
@@ -90,7 +90,7 @@ spec fn ns_per_pixel(step: Step?) -> Int {
     some(:denoise(_)) => 20
     some(:encode(:h264, _)) => 40
     some(:encode(:h265, _)) => 120
-    some(:encode(:av1, _) | :unknown(_)) => 200
+    some(:encode(:av1, _) | :unknown(_, _)) => 200
   }
 }
 
@@ -112,7 +112,8 @@ pub spec fn size_after(source: Source, path: [Step]) -> FrameSize {
   decreases path.size
 
   step = path.last() else return source.size
-  if step is :crop(size) | :scale(size) { size } else { size_after(source, before_last(path)) }
+  if step is :crop(size) | :scale(size) | :unknown(_, some(size)) { return size }
+  size_after(source, before_last(path))
 }
 
 pub spec fn rate_after(source: Source, path: [Step]) -> FrameRate {

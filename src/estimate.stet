@@ -30,12 +30,12 @@ table Weight | frames_held: Int | ns_per_pixel: Int {
 }
 
 table weight_of(step: Step) -> Weight {
-  :crop(_) or :fps(_)             => :copying
-  :deinterlace or :scale(_)       => :filter
-  :denoise(_)                     => :denoise
-  :encode(:h264, _)               => :h264
-  :encode(:h265, _)               => :h265
-  :encode(:av1, _) or :unknown(_) => :av1
+  :crop(_) or :fps(_)                => :copying
+  :deinterlace or :scale(_)          => :filter
+  :denoise(_)                        => :denoise
+  :encode(:h264, _)                  => :h264
+  :encode(:h265, _)                  => :h265
+  :encode(:av1, _) or :unknown(_, _) => :av1
 }
 
 type Video { size: FrameSize, rate: FrameRate, seconds: Seconds }

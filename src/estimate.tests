@@ -40,6 +40,13 @@ test "a step's cost follows the size and rate that earlier steps leave" {
   ]
 }
 
+test "each unknown option puts out the largest picture, even if that's smaller than it reads" {
+  expect cost_of_last("largest=4k,hdr,scale=720p,h264=1M").memory_mib == 16 + 80
+  expect cost_of_last("largest=4k,hdr,scale=720p,hdr,h264=1M").memory_mib == 16 + 712
+  expect cost_of_last("largest=720p,hdr") == cost_of_last("hdr")
+  expect cost_of_last("largest=720p,hdr,h264=1M").memory_mib == 16 + 80
+}
+
 test "a shared step is paid for once" {
   twins = Tree.of(jobs_of(["source=a,fps=24", "source=a,fps=film"]))
   expect total_unshared(twins) == total(twins).plus(total(twins))
@@ -52,7 +59,7 @@ test "the unshared total is that of each job by itself" (requests: List<Request>
 
 test "no step is heavier than an unknown one" {
   known = each(Weight.all)
-  unknown = weight_of(:unknown("hdr"))
+  unknown = weight_of(:unknown("hdr", none))
   expect known.frames_held <= unknown.frames_held and known.ns_per_pixel <= unknown.ns_per_pixel
 }
 

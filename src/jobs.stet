@@ -13,4 +13,4 @@ pub data Job { name: Text, source: Source, steps: List<Step> }
 
 pub data Worker { name: Text, memory_mib: Positive }
 
-pub fn Job.has_unknown_option(self) -> Bool { @steps.any(step => step is :unknown(_)) }
+pub fn Job.has_unknown_option(self) -> Bool { @steps.any(step => step is :unknown(_, _)) }

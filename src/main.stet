@@ -47,7 +47,7 @@ fn read_manifest(file: cli.FileOrDash?) -> Manifest {
 
 fn warn_of_unknown_options(job: Job) {
   for step in job.steps {
-    if step is :unknown(option) {
+    if step is :unknown(option, _) {
       tell("warning: job {job.name} shares no steps, since {option} is an unknown option")
     }
   }

@@ -3,7 +3,10 @@ import settings
 import ./cost_model { size_after }
 import ./frame_rate { FrameRate }
 import ./jobs { Job, Seconds, Source, Worker }
-import ./notation { ask_for, describe_source, describe_worker, may_cut_a_step, names_source }
+import ./notation {
+  ask_for, describe_source, describe_worker, may_cut_a_step, names_source, size_unknown_steps,
+  state_largest,
+}
 import ./numbers { Positive }
 import ./options { Mistake, Option }
 import ./steps { FrameSize, Step, StepKey }
@@ -19,14 +22,16 @@ pub type Manifest {
 
 type WorkerKey = | memory
 type SourceKey = size | fps | seconds
-type JobKey = source | preset | step(StepKey)
+type JobKey = source | preset | largest | step(StepKey)
 
-const job_keys: List<JobKey> = StepKey.all.map(key => JobKey.step(key)) + [:source, :preset]
+const job_keys: List<JobKey> =
+  StepKey.all.map(key => JobKey.step(key)) + [:source, :preset, :largest]
 
 fn JobKey.text(self) -> Text {
   match self {
     :source => "source"
     :preset => "preset"
+    :largest => "largest"
     :step(key) => key.name
   }
 }
@@ -97,12 +102,14 @@ spec fn Manifest.has_added(
       and job.name == name
       and names_source(written, before.sources, job.source)
       and ask_for(written, before.presets, job.steps)
+      and size_unknown_steps(written, job.steps)
       and not may_cut_a_step(written)
       and every at in 0..job.steps.size { not is_impossible_crop(job, at) }
   } else if kind == "preset" {
     preset = added_as(@presets, before.presets, name) else return false
     identical(self, Manifest { ..before, presets: @presets })
       and ask_for(written, before.presets, preset)
+      and state_largest(written, none)
       and not may_cut_a_step(written)
   } else if kind == "source" {
     source = added_as(@sources, before.sources, name) else return false
@@ -168,13 +175,14 @@ fn read_source(name: Str, text: Str) -> Source {
 
 fn Manifest.read_preset(self, text: Str) -> List<Step> {
   claim if succeeds and not text.is_empty() { ask_for(text.bytes.parts(','), @presets, result) }
+  claim if succeeds and not text.is_empty() { state_largest(text.bytes.parts(','), none) }
 
   given = split_steps(text)
-  if given.any(option => option.key == :source or option.key == :preset) {
+  if given.any(option => option.key is some(:source | :preset | :largest)) {
     fail Mistake { message: "a preset can only list steps" }
   }
 
-  @read_steps(given)
+  @read_steps(given, none)
 }
 
 fn Manifest.read_job(self, name: Str, text: Str) -> Job {
@@ -183,20 +191,22 @@ fn Manifest.read_job(self, name: Str, text: Str) -> Job {
   }
 
   claim if succeeds { names_source(text.bytes.parts(','), @sources, result.source) }
+  claim if succeeds { size_unknown_steps(text.bytes.parts(','), result.steps) }
 
   given = split_steps(text)
   source = look_up(@sources, only_one(given, :source, "source"))
-  job = Job { name, source, steps: @read_steps(given) }
+  job = Job { name, source, steps: @read_steps(given, read_largest(given)) }
   check_crops(job)
   job
 }
 
-// Whether an unknown option has had the last word on the picture's size.
-spec fn hides_size(path: [Step]) -> Bool {
-  any at, step in path {
-    step is :unknown(_)
-      and every later in at..path.size { path[later] is not (:crop(_) | :scale(_)) }
-  }
+fn read_largest(given: [Option<JobKey>]) -> FrameSize? {
+  proved require every option in given { has_right_key(option) }
+  claim if succeeds { state_largest(texts_of(given), result) }
+
+  stated = given.filter(option => option.key == :largest)
+  if stated.size > 1 { fail Mistake { message: "largest can only be given once" } }
+  steps.read_size(try stated.first())
 }
 
 spec fn is_impossible_crop(job: Job, at: Int) -> Bool {
@@ -209,35 +219,46 @@ fn check_crops(job: Job) {
   // A job is refused just if one of its crops is larger than the picture that's paid for.
   claim succeeds == every at in 0..job.steps.size { not is_impossible_crop(job, at) }
 
-  var size = job.source.size, is_known = true
+  var size = job.source.size
+  var is_assumed = false  // whether an unknown option has had the last word on the size
   for done, step in job.steps {
     invariant size == size_after(job.source, job.steps[..done])
-    invariant is_known == not hides_size(job.steps[..done])
 
-    if is_known and step is :crop(kept) and (kept.width > size.width or kept.height > size.height) {
-      fail Mistake { message: "{step}: the picture is only {size} at that point" }
+    if step is :crop(kept) and (kept.width > size.width or kept.height > size.height) {
+      var message = "{step}: the picture is only {size} at that point"
+      if is_assumed {
+        message.add("; if an unknown option makes it larger, say how large with largest=SIZE")
+      }
+
+      fail Mistake { message }
     }
 
     size = step.output_size(size)
-    if step is :unknown(_) { is_known = false }
-    if step is :crop(_) | :scale(_) { is_known = true }
+    if step is :unknown(_, _) { is_assumed = true }
+    if step is :crop(_) | :scale(_) { is_assumed = false }
   }
 }
 
 // Returns the steps in the order that they're written, with each preset's steps in its place.
-fn Manifest.read_steps(self, given: [Option<JobKey>]) -> List<Step> {
+fn Manifest.read_steps(self, given: [Option<JobKey>], largest: FrameSize?) -> List<Step> {
   proved require every option in given { has_right_key(option) }
   claim if succeeds { ask_for(texts_of(given), @presets, result) }
+  claim if succeeds {
+    every step in result {
+      if step is :unknown(_, size) { size == largest }
+    }
+  }
 
   var requested = List<Step>()
   for done, option in given {
     invariant ask_for(texts_of(given)[..done], @presets, requested)
 
     match option.key {
-      some(:source) => {}
-      some(:preset) => requested.append(look_up(@presets, option))
+      some(:source | :largest) => {}
+      some(:preset) =>
+        requested.append(look_up(@presets, option).map(step => step.with_largest(largest)))
       some(:step(key)) => requested.push(steps.read_step(key, option))
-      none => requested.push(:unknown(option.text))
+      none => requested.push(:unknown(option.text, largest))
     }
   }
 

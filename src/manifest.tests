@@ -18,7 +18,7 @@ test "a step that's repeated or changes nothing is kept" {
 
 test "an unknown option keeps its place and its spelling, even in a preset" {
   expect jobs_of(["source=a,FPS=024,deinterlace,preset=tuned"])[0].steps
-    == [:unknown("FPS=024"), :deinterlace, :unknown("tune=film")]
+    == [:unknown("FPS=024", none), :deinterlace, :unknown("tune=film", none)]
 }
 
 test "a worker's memory is rounded down" {
@@ -28,7 +28,7 @@ test "a worker's memory is rounded down" {
 
 test "a line is only a comment if it starts with #" {
   read = manifest_of("#job x source=a\njob take#2 source=a,color=#fff").jobs.values()
-  expect read.map(job => job.name) == ["take#2"] and read[0].steps == [:unknown("color=#fff")]
+  expect read.map(job => job.name) == ["take#2"] and read[0].steps == [:unknown("color=#fff", none)]
 }
 
 test "a line of the wrong form is refused" {
@@ -55,7 +55,7 @@ test "a name is declared once, before it's used" {
 test "each kind of line has its own options" {
   expect mistake_in(each("job x fps=1", "job x source=a,source=b"))
     == "source has to be given exactly once"
-  expect mistake_in(each("preset p source=a", "preset p preset=small"))
+  expect mistake_in(each("preset p source=a", "preset p preset=small", "preset p hdr,largest=4k"))
     == "a preset can only list steps"
   expect mistake_in("source c size=4k,fps=24") == "seconds has to be given exactly once"
   expect mistake_in("source c size=4k,fps=24,seconds=90m")
@@ -72,7 +72,7 @@ test "a crop has to fit in the picture that reaches it" {
   expect mistake_in("job x source=a,scale=720p,{crop}")
     == "{crop}: the picture is only 1280x720 at that point"
   expect mistake_in("job x source=a,{crop},{crop},scale=720p") is none
-  expect mistake_in("job x source=a,scale=720p,pad=4k,{crop}") is none
+  expect mistake_in("job x source=a,scale=720p,pad=4k,{crop},largest=4k") is none
 }
 
 test "a number with a comma isn't read as far as the comma" {
@@ -82,7 +82,7 @@ test "a number with a comma isn't read as far as the comma" {
 
 test "a step is refused wherever a comma splits its digits" (step: Step, ending: List<u8>) {
   unit = ending.filter(byte => byte is '!'..='~' and byte != ',').utf8_lossy()
-  if step is :unknown(_) { return }
+  if step is :unknown(_, _) { return }
   (key, some(value)) = "{step}".cut('=') else return
   for at in 1..value.size {
     if not value[at - 1].is_digit() or not value[at].is_digit() { continue }
@@ -114,7 +114,42 @@ test "a comment that ends with a carriage return doesn't hide the job after it" 
   expect mistake_in("# for tv\rjob x source=a") == "the line has a control character"
 }
 
-test "a crop is checked again once a step sets the size that an unknown option hid" {
+test "a crop's message doesn't mention largest once a step has set the size again" {
   expect mistake_in("job x source=a,hdr,{each("scale", "crop")}=360p,crop=4k")
     == "crop=3840x2160: the picture is only 640x360 at that point"
+}
+
+test "a crop's message mentions largest if an unknown option came after the size was set" {
+  (before, size) = each(
+    ("hdr", "1920x1080"),
+    ("scale=720p,preset=tuned,fps=24", "1280x720"),
+    ("largest=3840x2159,hdr", "3840x2159"),
+    ("scale=4k,hdr,largest=360p", "640x360"),
+  )
+  expect mistake_in("job x source=a,{before},crop=4k")
+    == "crop=3840x2160: the picture is only {size} at that point"
+      + "; if an unknown option makes it larger, say how large with largest=SIZE"
+}
+
+test "largest doesn't enlarge the picture until there's an unknown option" {
+  expect mistake_in("job x source=a,largest=4k,crop=4k{each("", ",hdr")}")
+    == "crop=3840x2160: the picture is only 1920x1080 at that point"
+}
+
+test "largest reaches each unknown option of its own job, wherever it's written" (size: FrameSize) {
+  var written: List<Text> = ["hdr", "source=a", "deinterlace", "preset=tuned"]
+  written.insert(each(0..=4), "largest={size}")
+  read = jobs_of([written.join(","), "source=a,preset=tuned"])
+  expect read[0].steps == [:unknown("hdr", size), :deinterlace, :unknown("tune=film", size)]
+  expect read[1].steps == [:unknown("tune=film", none)]
+}
+
+test "largest is given once, with a valid size, even if nothing needs it" {
+  job = each("job x source=a", "job x source=a,hdr")
+  expect mistake_in("{job},largest=4k,largest={each("4k", "720p")}")
+    == "largest can only be given once"
+
+  option = each("largest", "largest=", "largest=8k", "largest=0x1", "largest=1x65537")
+  expect mistake_in("{job},{option}")
+    == "{option}: expected a size such as 1280x720 or 720p, up to 65536 each way"
 }

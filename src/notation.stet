@@ -86,7 +86,7 @@ pub spec fn spells_step(key: [u8], value: [u8]?, step: Step) -> Bool {
     :encode(:h264, bits) => (key == "h264" or key == "avc") and spells_bitrate(text, bits)
     :encode(:h265, bits) => (key == "h265" or key == "hevc") and spells_bitrate(text, bits)
     :encode(:av1, bits) => key == "av1" and spells_bitrate(text, bits)
-    :deinterlace | :unknown(_) => false
+    :deinterlace | :unknown(_, _) => false
   }
 }
 
@@ -98,7 +98,7 @@ pub spec fn is_within_limits(value: [u8]?, step: Step) -> Bool {
       and rate.is_readable()
       and rate.numerator <= 1_000_000 * rate.denominator
     :encode(_, _) => bitrate_of(text) is (some(written), _) and written.is_readable()
-    :deinterlace | :denoise(_) | :crop(_) | :scale(_) | :unknown(_) => true
+    :deinterlace | :denoise(_) | :crop(_) | :scale(_) | :unknown(_, _) => true
   }
 }
 
@@ -110,7 +110,7 @@ pub spec fn option_spells(option: [u8], step: Step) -> Bool {
   if is_step_key(key) {
     spells_step(key, value, step)
   } else {
-    step is :unknown(kept) and kept == option
+    step is :unknown(kept, _) and kept == option
   }
 }
 
@@ -144,15 +144,40 @@ pub spec fn ask_for(options: [[u8]], presets: Map<Text, List<Step>>, path: [Step
   last = options.last() else return path.size == 0
   earlier = options[..options.size - 1]
   (key, value) = last.cut('=')
-  if key == "source" { return ask_for(earlier, presets, path) }
+  if key == "source" or key == "largest" { return ask_for(earlier, presets, path) }
   if key == "preset" {
     preset = declared_as(presets, value) else return false
     start = path.size - preset.size
-    return start >= 0 and path[start..] == preset and ask_for(earlier, presets, path[..start])
+    return start >= 0
+      and (every at, step in preset { is_same_request(path[start + at], step) })
+      and ask_for(earlier, presets, path[..start])
   }
 
   step = path.last() else return false
   option_spells(last, step) and ask_for(earlier, presets, path[..path.size - 1])
+}
+
+// Whether two steps are equal, apart from the size that a job gives its unknown options.
+spec fn is_same_request(a: Step, b: Step) -> Bool {
+  if a is :unknown(option, _) { b is :unknown(other, _) and option == other } else { a == b }
+}
+
+// Whether the options give just this size as `largest`, or don't have that key if it's none.
+pub spec fn state_largest(options: [[u8]], largest: FrameSize?) -> Bool {
+  is_given = any option in options { option.cut('=').0 == "largest" }
+  size = largest else return not is_given
+  is_given and every option in options {
+    if option.cut('=').0 == "largest" {
+      option.cut('=').1 is some(text) and spells_size(text, size)
+    }
+  }
+}
+
+// Whether each unknown step in `path` has the largest size that the options state, if they do.
+pub spec fn size_unknown_steps(options: [[u8]], path: [Step]) -> Bool {
+  every step in path {
+    if step is :unknown(_, largest) { state_largest(options, largest) }
+  }
 }
 
 // Whether one of the options names a source, and each that does names this one.

@@ -43,7 +43,7 @@ fn label_nodes(tree: Tree) -> List<Text> {
 fn describe(node: Node) -> Text {
   match node {
     :decode(source, _) => "decode {source.name}"
-    :apply(_, :unknown(option)) => "{option} (unknown option)"
+    :apply(_, :unknown(option, _)) => "{option} (unknown option)"
     :apply(_, step) => "{step}"
   }
 }

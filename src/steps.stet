@@ -20,7 +20,7 @@ pub type Step =
   | scale(FrameSize)
   | fps(FrameRate)
   | encode(Codec, bits_per_second: Positive)
-  | unknown(Text)  // an option with an unknown key, as it was written
+  | unknown(Text, largest: FrameSize?)  // an option as it was written, and its job's `largest`
 
 pub type StepKey = deinterlace | denoise | crop | scale | fps | h264 | avc | h265 | hevc | av1
 
@@ -128,7 +128,7 @@ pub FrameSize is Shown {
 // A step is printed as an option that asks for it.
 pub Step is Shown {
   fn text(self) -> Text {
-    claim self is :unknown(_)
+    claim self is :unknown(_, _)
       or (self is :fps(rate) and not rate.is_reduced())
       or option_spells(result, self)
 
@@ -140,15 +140,20 @@ pub Step is Shown {
       :fps(rate) => "fps={rate}"
       :encode(codec, bitrate) if bitrate % 1000 == 0 => "{codec.name}={bitrate / 1000}k"
       :encode(codec, bitrate) => "{codec.name}={bitrate}"
-      :unknown(option) => option
+      :unknown(option, _) => option
     }
   }
 }
 
-// The size of the frames that a step makes. An unknown step is assumed to keep the size.
+// The size of the frames that a step makes. Without `largest`, an unknown step keeps the size.
 pub fn Step.output_size(self, input: FrameSize) -> FrameSize {
   match self {
     :crop(size) | :scale(size) => size
-    :deinterlace | :denoise(_) | :fps(_) | :encode(_, _) | :unknown(_) => input
+    :unknown(_, largest) => largest else input
+    :deinterlace | :denoise(_) | :fps(_) | :encode(_, _) => input
   }
+}
+
+pub fn Step.with_largest(self, largest: FrameSize?) -> Step {
+  if self is :unknown(option, _) { :unknown(option, largest) } else { self }
 }

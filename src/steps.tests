@@ -44,5 +44,5 @@ test "a missing or unwanted value is refused" {
 
 test "a printed step reads back the same" (step: Step) {
   // frame_rate.tests covers rates, which can be too high to read.
-  if step is not (:unknown(_) | :fps(_)) { expect step_of("{step}") == step }
+  if step is not (:unknown(_, _) | :fps(_)) { expect step_of("{step}") == step }
 }

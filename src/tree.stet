@@ -28,7 +28,8 @@ pub type Tree {
   claim every index, output in @outputs {
     root_of(@nodes, output.node) is some(:decode(source, only_for))
       and source == output.job.source
-      and only_for == if output.job.steps.any(step => step is :unknown(_)) { index } else { none }
+      and only_for
+        == if output.job.steps.any(step => step is :unknown(_, _)) { index } else { none }
   }
 
   // There's no step that no output needs.
@@ -146,7 +147,7 @@ pub proof fn sharing_is_safe(tree: Tree, first: Size, second: Size, node: Size) 
 
   claim a.job.source == b.job.source
   claim extends(a.job.steps, shared) and extends(b.job.steps, shared)
-  claim every step in a.job.steps + b.job.steps { step is not :unknown(_) }
+  claim every step in a.job.steps + b.job.steps { step is not :unknown(_, _) }
 
   path_goes_through(tree.nodes, a.node, node)
   path_goes_through(tree.nodes, b.node, node)

@@ -8,8 +8,10 @@ spec fn has_right_key(option: Option<JobKey>) -> Bool {
   match option.key {
     some(:source) => name == "source" and value == option.value
     some(:preset) => name == "preset" and value == option.value
+    some(:largest) => name == "largest" and value == option.value
     some(:step(key)) => name == key.name and value == option.value
-    none => name != "source" and name != "preset" and not notation.is_step_key(name)
+    none =>
+      name != "source" and name != "preset" and name != "largest" and not notation.is_step_key(name)
   }
 }
 

@@ -3,6 +3,10 @@
 ## Open questions
 SPEC.md leaves these open. Each has the answer that the program gives today.
 
+- **Should the rule on commas cover `largest`?** It isn't a step, but `largest=3840x2,160` would be
+  planned 2 pixels high, against rules 6 and 7. So if it ends in a digit, it's a mistake for the next
+  option to be all digits or to begin with three. `largest=3840x2160,2pass` is planned, and so is
+  `largest=3840x21,60p`, with a warning. The alternative is to refuse any digit, as after a step.
 - **Is less work better than finishing sooner?** Yes. A tree is only cut if it's too big for the
   largest worker, even if that leaves smaller workers idle.
 - **Can workers pass raw frames to each other?** No. Each part of a tree that's cut repeats the

@@ -97,7 +97,8 @@ apart from the code that reads it.
   each preset's steps in its place. An option with an unknown key is kept as it was written.
 - A size, rate, strength, bitrate or length is exactly what all of its text spells, and so is a name
   such as `pal` or `720p`. A worker's memory is what Stet's library reads, rounded down to a MiB.
-- A comma between two digits never cuts a known step's number short.
+- A comma between two digits never cuts a known step's number short. Nor does one cut `largest`'s,
+  if the next option is all digits or begins with three.
 - No option of a source or a worker is ignored.
 - Two frame rates match if and only if their texts spell the same number.
 - A step's value isn't refused if it's well formed, in range and has no number of over 18 digits.

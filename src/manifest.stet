@@ -4,8 +4,8 @@ import ./cost_model { size_after }
 import ./frame_rate { FrameRate }
 import ./jobs { Job, Seconds, Source, Worker }
 import ./notation {
-  ask_for, describe_source, describe_worker, may_cut_a_step, names_source, size_unknown_steps,
-  state_largest,
+  ask_for, describe_source, describe_worker, may_cut_a_step, may_cut_largest, names_source,
+  size_unknown_steps, state_largest,
 }
 import ./numbers { Positive }
 import ./options { Mistake, Option }
@@ -104,6 +104,7 @@ spec fn Manifest.has_added(
       and ask_for(written, before.presets, job.steps)
       and size_unknown_steps(written, job.steps)
       and not may_cut_a_step(written)
+      and not may_cut_largest(written)
       and every at in 0..job.steps.size { not is_impossible_crop(job, at) }
   } else if kind == "preset" {
     preset = added_as(@presets, before.presets, name) else return false
@@ -298,6 +299,7 @@ fn split_steps(text: Str) -> List<Option<JobKey>> {
   }
 
   claim if succeeds { not may_cut_a_step(texts_of(result)) }
+  claim if succeeds { not may_cut_largest(texts_of(result)) }
 
   given = split_nonempty(text, job_keys, JobKey.text)
   check_numbers_are_whole(given)
@@ -310,9 +312,19 @@ fn check_numbers_are_whole(given: [Option<JobKey>]) {
     option = given[at - 1]
     next = given[at].text
     ends_in_digit = option.text.bytes.last() is some('0'..='9')
-    if option.key is some(:step(_)) and ends_in_digit and next.get(0) is some('0'..='9') {
+    if ends_in_digit and could_continue_number(option.key, next) {
       fail Mistake { message: "{option.text},{next}: a number can't have a comma" }
     }
+  }
+}
+
+// Whether `next` may be the rest of a number that ends an option with this key. `largest` can go
+// anywhere, even before "2pass", so it takes more to doubt it: only digits, or three as in "080p".
+fn could_continue_number(key: JobKey?, next: Str) -> Bool {
+  match key {
+    some(:step(_)) => next.get(0) is some('0'..='9')
+    some(:largest) => next.bytes.first_items(3).all(byte => byte.is_digit())
+    some(:source | :preset) | none => false
   }
 }
 

@@ -153,3 +153,13 @@ test "largest is given once, with a valid size, even if nothing needs it" {
   expect mistake_in("{job},{option}")
     == "{option}: expected a size such as 1280x720 or 720p, up to 65536 each way"
 }
+
+test "largest isn't read as far as a comma in its size" {
+  option = "largest=" + each("3840x2,160", "3,840x2160", "1920x1,080p", "3840x21,60", "3840x216,0")
+  expect mistake_in("job x source=a,pad=4k,{option}") == "{option}: a number can't have a comma"
+}
+
+test "largest can come before an unknown option that starts with a digit" {
+  next = each("2pass", "10bit", "3d")
+  expect steps_of("source=a,fps=24,largest={each("3840x2160", "4k")},{next}") == "fps=24,{next}"
+}

@@ -136,6 +136,16 @@ pub spec fn may_cut_a_step(options: [[u8]]) -> Bool {
   }
 }
 
+// Whether `largest` ends at a comma that may be inside its size, since just digits follow it, or
+// the three digits that follow a comma in the thousands.
+pub spec fn may_cut_largest(options: [[u8]]) -> Bool {
+  any at in 1..options.size {
+    options[at - 1].cut('=').0 == "largest"
+      and options[at - 1].last() is some('0'..='9')
+      and (is_digits(options[at]) or (options[at].size > 3 and is_digits(options[at][..3])))
+  }
+}
+
 // Whether these options ask for just the steps in `path`, in order, with each preset's steps in its
 // place.
 pub spec fn ask_for(options: [[u8]], presets: Map<Text, List<Step>>, path: [Step]) -> Bool {

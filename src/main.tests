@@ -247,3 +247,14 @@ test "a job with largest and no unknown option shares its steps" with scenarios 
     expect run_lines([big_worker, short_source, requests]) == CommandResult { stdout }
   })
 }
+
+test "there's no plan if a source's or a preset's name has a comma" with scenarios {
+  (kind, lines) = each(
+    ("source", "source a,b size=4k,fps=24,seconds=60\njob j source=a,b,h264=3M"),
+    ("preset", "preset a,b scale=4k\npreset a scale=720p\njob j source=a,preset=a,b"),
+  )
+  with_tool(() => {
+    expect run_lines([big_worker, short_source, lines])
+      == refusal("line 3: a,b: a {kind}'s name can't have a comma")
+  })
+}

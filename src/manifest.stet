@@ -19,6 +19,9 @@ pub type Manifest {
   sources: Map<Text, Source> = Map(),
   presets: Map<Text, List<Step>> = Map(),
 }
+  // One option can hold all of a source's or a preset's name, so it's never taken for another's.
+  claim every name, _ in @sources { name.bytes.parts(',').size == 1 }
+  claim every name, _ in @presets { name.bytes.parts(',').size == 1 }
 
 type WorkerKey = | memory
 type SourceKey = size | fps | seconds

@@ -163,3 +163,22 @@ test "largest can come before an unknown option that starts with a digit" {
   next = each("2pass", "10bit", "3d")
   expect steps_of("source=a,fps=24,largest={each("3840x2160", "4k")},{next}") == "fps=24,{next}"
 }
+
+test "a job gets the source and the preset that it names, whatever is in the name" {
+  mark = Char(u8(each(0x21..=0x7e)))
+  name = "a{mark}b"
+  source = "source {name} size=4k,fps=24,seconds=60"
+  preset = "preset {name} deinterlace"
+  if mark == ',' {
+    expect mistake_in(source) is not none and mistake_in(preset) is not none
+    return
+  }
+
+  job = manifest_of("{source}\n{preset}\njob x source={name},preset={name}").jobs.values()[0]
+  expect job.source.name == name and job.steps == [:deinterlace]
+}
+
+test "a job's or a worker's name can have a comma" {
+  read = manifest_of("worker a,b memory=1GiB\njob c,d source=a")
+  expect read.workers.keys() == ["a,b"] and read.jobs.keys() == ["c,d"]
+}

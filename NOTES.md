@@ -14,8 +14,6 @@ SPEC.md leaves these open. Each has the answer that the program gives today.
 - **What if the fleet can't hold everything at once?** A worker runs several batches in turn.
 - **Is a job with an unknown option still planned?** Yes, alone and with a warning. The option stays
   in its place as a step, which is assumed to cost as much as the costliest known one.
-- **May a source's or a preset's name have a comma?** Yes, but no job can name it: `source=a,b` is
-  the source `a` and an unknown option. The alternative is to refuse the declaration.
 - **Is there a limit on a job's steps?** No. Presets multiply them, so 45 KB of input can take 3 GB
   to plan, and some 200 million steps of the largest source would overflow the savings. It needs a
   limit if strangers write the input.

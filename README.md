@@ -54,7 +54,8 @@ A worker runs its batches in turn, and all the steps of a batch at once.
 
 ## Input
 Each line is `KIND NAME OPTIONS`, a blank, or a comment that starts with `#`. Options have commas
-between them, and no spaces. Declare a source or a preset above the jobs that use it.
+between them, and no spaces. Declare a source or a preset above the jobs that use it. Its name
+can't have a comma, though a job's or a worker's can.
 
 | Kind | Options |
 |-|-|
@@ -99,6 +100,7 @@ apart from the code that reads it.
   such as `pal` or `720p`. A worker's memory is what Stet's library reads, rounded down to a MiB.
 - A comma between two digits never cuts a known step's number short. Nor does one cut `largest`'s,
   if the next option is all digits or begins with three.
+- No source or preset has a comma in its name, so a job can always name it whole.
 - No option of a source or a worker is ignored.
 - Two frame rates match if and only if their texts spell the same number.
 - A step's value isn't refused if it's well formed, in range and has no number of over 18 digits.

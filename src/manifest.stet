@@ -76,6 +76,11 @@ fn Manifest.add_declaration(edit self, kind: Str, name: Str, option_string: Str)
     @has_added(old self, kind, name, option_string.bytes.parts(','))
   }
 
+  // A job names these among its options, where a comma would end the name.
+  if (kind == "source" or kind == "preset") and name.has(',') {
+    fail Mistake { message: "{name}: a {kind}'s name can't have a comma" }
+  }
+
   match kind {
     "worker" => declare(edit @workers, name, read_worker(name, option_string))
     "source" => declare(edit @sources, name, read_source(name, option_string))

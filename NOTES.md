@@ -1,27 +1,11 @@
 # Notes
 
 ## Open questions
-SPEC.md leaves these open. Each has the answer that the program gives today.
-
 - **Should the rule on commas cover `largest`?** It isn't a step, but `largest=3840x2,160` would be
-  planned 2 pixels high, against rules 6 and 7. So if it ends in a digit, it's a mistake for the next
-  option to be all digits or to begin with three. `largest=3840x2160,2pass` is planned, and so is
-  `largest=3840x21,60p`, with a warning. The alternative is to refuse any digit, as after a step.
-- **Is less work better than finishing sooner?** Yes. A tree is only cut if it's too big for the
-  largest worker, even if that leaves smaller workers idle.
-- **Can workers pass raw frames to each other?** No. Each part of a tree that's cut repeats the
-  steps that lead to it, and the savings allow for that.
-- **What if the fleet can't hold everything at once?** A worker runs several batches in turn.
-- **Is a job with an unknown option still planned?** Yes, alone and with a warning. The option stays
-  in its place as a step, which is assumed to cost as much as the costliest known one.
-- **Is there a limit on a job's steps?** No. Presets multiply them, so 45 KB of input can take 3 GB
-  to plan, and some 200 million steps of the largest source would overflow the savings. It needs a
-  limit if strangers write the input.
-- **How large is the fleet?** Each batch looks at every worker that can hold it. 100,000 batches
-  take about a second on 200 workers, and 6 seconds on 20,000.
-- **Does one bad line stop the whole plan?** Yes, so that nobody runs a plan that lacks an output.
-- **What does a step really cost?** The figures in src/estimate.stet are guesses, and weren't
-  measured. Memory limits are kept by those figures, so check them against the real fleet.
+  planned 2 pixels high, against rules 6 and 7. So today, if it ends in a digit, it's a mistake for
+  the next option to be all digits or to begin with three. `largest=3840x2160,2pass` is planned, and
+  so is `largest=3840x21,60p`, with a warning. The alternative is to refuse any digit, as after a
+  step.
 
 ## Rules that must always hold
 1. My output gets exactly the steps that I asked for, in my order, from my source.
@@ -37,6 +21,23 @@ SPEC.md leaves these open. Each has the answer that the program gives today.
    share one.
 
 ## Other rules
+The owner has decided these:
+- Less work is better than finishing sooner. A tree is only cut if it's too big for the largest
+  worker, even if that leaves smaller workers idle.
+- Workers can't pass raw frames to each other. Each part of a tree that's cut repeats the steps that
+  lead to it, and the savings allow for that.
+- If the fleet can't hold everything at once, a worker runs several batches in turn.
+- A job with an unknown option is still planned, alone and with a warning. The option stays in its
+  place as a step, which is assumed to cost as much as the costliest known one.
+- There's no limit on a job's steps, since the owner's own teams write the input. Presets multiply
+  them, so 45 KB of input can take 3 GB to plan, and some 200 million steps of the largest source
+  would overflow the savings.
+- The speed on large fleets is good enough. 100,000 batches take about a second on 200 workers, and
+  6 seconds on 20,000.
+- One bad line stops the whole plan, so that nobody runs a plan that lacks an output.
+- Memory limits are kept by the figures in src/estimate.stet, which are guesses and weren't measured.
+
+A user may also notice these:
 - A step that changes nothing, or repeats the one before it, is kept. So is a step after encoding.
 - Keys and names are case-sensitive, so `FPS=24` is an unknown option.
 - Sources are the same only if their names are. A name can be declared once for each kind of line.

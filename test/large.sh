@@ -31,3 +31,7 @@ check "one long job" 1 'print "worker huge memory=4TiB"
   printf "job j source=s0"
   for (i = 0; i < 100000; i++) printf ",deinterlace"
   print ""'
+
+check "enlarged pictures" 100000 'print "preset boxed pad=4k"
+  for (i = 0; i < 100000; i++) print "job j" i " source=s0,preset=boxed,h264=3M,largest=4k"' \
+  2> warnings

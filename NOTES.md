@@ -14,8 +14,8 @@
 4. Nearly equal frame rates stay distinct, and equal ones match however they're written.
 5. A job with an unknown option is never merged with another.
 6. No worker is given more at once than its memory holds, counting the picture that I stated.
-7. A number is read whole or refused: `fps=30x` is never taken for 30, nor `fps=29,97` for 29. A comma
-   between two digits never cuts a known step's number short.
+7. A number is read whole or refused: `fps=30x` is never taken for 30, nor `fps=29,97` for 29. A
+   comma between two digits never cuts a known step's number short.
 8. There's a plan whenever every line is valid and each job fits on some worker.
 9. Stating `largest` never changes an output's steps, and never lets a job with an unknown option
    share one.
@@ -35,7 +35,7 @@ The owner has decided these:
 - The speed on large fleets is good enough. 100,000 batches take about a second on 200 workers, and
   6 seconds on 20,000.
 - One bad line stops the whole plan, so that nobody runs a plan that lacks an output.
-- Memory limits are kept by the figures in src/estimate.stet, which are guesses and weren't measured.
+- Memory limits are kept by the figures in src/estimate.stet, which are unmeasured guesses.
 
 A user may also notice these:
 - A step that changes nothing, or repeats the one before it, is kept. So is a step after encoding.

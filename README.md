@@ -75,10 +75,11 @@ can't have a comma, though a job's or a worker's can.
 A number can't have a comma. So it's a mistake if a known step ends in a digit and the next option
 on its line begins with one, as in `fps=29,97fps`. That refuses `fps=24,2pass` too. To get round it,
 declare `preset two 2pass` and write `fps=24,preset=two`, or end the step with a letter, as in
-`fps=film,2pass` or `h264=3M,2pass`.
+`fps=film,2pass` or `h264=3M,2pass`. After a `largest=` that ends in a digit, the next option can't
+be all digits or begin with three, so `largest=3840x2,160` is refused.
 
-The program can't know what an unknown option does, so it takes it to keep the picture's size. If one
-may enlarge it, give the job `largest=SIZE`, as in `pad=4k,h264=3M,largest=4k`. Each of that job's
+The program can't know what an unknown option does, so it takes it to keep the picture's size. If
+one may enlarge it, give the job `largest=SIZE`, as in `pad=4k,h264=3M,largest=4k`. Each of that job's
 unknown options, including those from presets, is then taken to put out just that size, even if it
 reads a larger one. **The memory limits rest on that assumption, or on the size that you state.**
 Either way, a crop that's wider or taller than the picture so reckoned is a mistake. `largest` isn't
@@ -100,7 +101,7 @@ apart from the code that reads it.
   such as `pal` or `720p`. A worker's memory is what Stet's library reads, rounded down to a MiB.
 - A comma between two digits never cuts a known step's number short. Nor does one cut `largest`'s,
   if the next option is all digits or begins with three.
-- No source or preset has a comma in its name, so a job can always name it whole.
+- No source or preset has a comma in its name.
 - No option of a source or a worker is ignored.
 - Two frame rates match if and only if their texts spell the same number.
 - A step's value isn't refused if it's well formed, in range and has no number of over 18 digits.

@@ -1,11 +1,11 @@
 # Notes
 
 ## Open questions
-- **Should the rule on commas cover `largest`?** It isn't a step, but `largest=3840x2,160` would be
-  planned 2 pixels high, against rules 6 and 7. So today, if it ends in a digit, it's a mistake for
-  the next option to be all digits or to begin with three. `largest=3840x2160,2pass` is planned, and
-  so is `largest=3840x21,60p`, with a warning. The alternative is to refuse any digit, as after a
-  step.
+- **Should a job that's late anyway give way to others?** The ticket counts late jobs before it
+  looks at the worst lateness. So today a job that can't be on time may be made much later, if that
+  brings one more job on time.
+- **Does a `due` that no job uses make a plan timed?** Today any `cores` or `due` in the input does,
+  even `cores=1`, or a `due` on a source that has no jobs.
 
 ## Rules that must always hold
 1. My output gets exactly the steps that I asked for, in my order, from my source.
@@ -19,11 +19,32 @@
 8. There's a plan whenever every line is valid and each job fits on some worker.
 9. Stating `largest` never changes an output's steps, and never lets a job with an unknown option
    share one.
+10. A job is reported late just if it's ready after its due time, and no printed end is earlier than
+    the true one.
+11. Sharing never costs me a due time: if the jobs would all be on time placed alone, they're all on
+    time.
+12. No due time changes an output's steps, overloads a worker's memory or prevents a plan.
 
 ## Other rules
 The owner has decided these:
-- Less work is better than finishing sooner. A tree is only cut if it's too big for the largest
-  worker, even if that leaves smaller workers idle.
+- Being on time is better than less work, and less work is better than finishing sooner. Unless a
+  job would be late, a tree is only cut if it's too big for the largest worker, even if that leaves
+  smaller workers idle.
+- A plan is timed if its input has a `cores` or a `due`. Its batches are taken by earliest due time
+  (none comes last), then longest first, then by their first job's line. Each goes to the worker that
+  can hold it and would end it soonest, with ties to less memory and then the earlier line. If no
+  job is late, that's the plan.
+- If one is, batches are cut, moved and reordered. The result is never worse than that first plan,
+  nor than placing each job alone by the same rule. Worse means more late jobs, or as many with a
+  greater worst lateness.
+- In a timed plan, two batches repeat a step only if joining them, in either one's place, would
+  exceed that worker's memory, make a job late or make a late one later. Jobs with unknown options
+  still run alone.
+- A plan with a late job is printed in full, with exit code 4.
+- 100,000 jobs from 5,000 sources on 200 workers, with due times that force cuts, take ten seconds
+  at most.
+- In a job, an option can't begin with a digit after any `due`, or after a `largest` that ends in a
+  digit.
 - Workers can't pass raw frames to each other. Each part of a tree that's cut repeats the steps that
   lead to it, and the savings allow for that.
 - If the fleet can't hold everything at once, a worker runs several batches in turn.
@@ -53,4 +74,7 @@ A user may also notice these:
 - A number with too many digits to hold exactly is refused, and never rounded. A rate can have 18.
 - A worker's memory is rounded down to a MiB, and a step's is rounded up.
 - Equivalent jobs can be listed in different batches, if each batch needs their steps anyway.
-- The longest batch is placed first, on the least busy worker that can hold it.
+- In a plan that isn't timed, the longest batch is placed first, on the least busy worker that can
+  hold it.
+- A part of a due time can be zero or over 59, as in `0h90m`. Only the total has limits.
+- A job's own `due` replaces its source's, even if it's later.

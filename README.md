@@ -75,8 +75,8 @@ can't have a comma, though a job's or a worker's can.
 A number can't have a comma. So it's a mistake if a known step ends in a digit and the next option
 on its line begins with one, as in `fps=29,97fps`. That refuses `fps=24,2pass` too. To get round it,
 declare `preset two 2pass` and write `fps=24,preset=two`, or end the step with a letter, as in
-`fps=film,2pass` or `h264=3M,2pass`. After a `largest=` that ends in a digit, the next option can't
-be all digits or begin with three, so `largest=3840x2,160` is refused.
+`fps=film,2pass` or `h264=3M,2pass`. The same goes for a `largest=` that ends in a digit, so
+`largest=3840x21,60p` is refused.
 
 The program can't know what an unknown option does, so it takes it to keep the picture's size. If
 one may enlarge it, give the job `largest=SIZE`, as in `pad=4k,h264=3M,largest=4k`. Each of that job's
@@ -99,8 +99,7 @@ apart from the code that reads it.
   each preset's steps in its place. An option with an unknown key is kept as it was written.
 - A size, rate, strength, bitrate or length is exactly what all of its text spells, and so is a name
   such as `pal` or `720p`. A worker's memory is what Stet's library reads, rounded down to a MiB.
-- A comma between two digits never cuts a known step's number short. Nor does one cut `largest`'s,
-  if the next option is all digits or begins with three.
+- A comma between two digits never cuts a known step's number short, or `largest`'s.
 - No source or preset has a comma in its name.
 - No option of a source or a worker is ignored.
 - Two frame rates match if and only if their texts spell the same number.

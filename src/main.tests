@@ -162,6 +162,13 @@ test "there's no plan if a comma may have cut a number short" with scenarios {
   })
 }
 
+test "there's no plan if a comma may have cut largest short" with scenarios {
+  with_tool(() => {
+    expect run_lines([big_worker, short_source, "job j source=a,pad=4k,largest=3840x21,60p"])
+      == refusal("line 3: largest=3840x21,60p: a number can't have a comma")
+  })
+}
+
 test "an option can start with a digit in a preset, or after a unit" with scenarios {
   job = "job j source=a,fps=24,preset=two,h265=3M,10bit"
   stdout = """

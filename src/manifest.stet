@@ -319,19 +319,16 @@ fn check_numbers_are_whole(given: [Option<JobKey>]) {
   for at in 1..given.size {
     option = given[at - 1]
     next = given[at].text
-    ends_in_digit = option.text.bytes.last() is some('0'..='9')
-    if ends_in_digit and could_continue_number(option.key, next) {
+    if could_go_on(option) and next.get(0) is some('0'..='9') {
       fail Mistake { message: "{option.text},{next}: a number can't have a comma" }
     }
   }
 }
 
-// Whether `next` may be the rest of a number that ends an option with this key. `largest` can go
-// anywhere, even before "2pass", so it takes more to doubt it: only digits, or three as in "080p".
-fn could_continue_number(key: JobKey?, next: Str) -> Bool {
-  match key {
-    some(:step(_)) => next.get(0) is some('0'..='9')
-    some(:largest) => next.bytes.first_items(3).all(byte => byte.is_digit())
+// Whether a digit after this option and a comma could be more of its value.
+fn could_go_on(option: Option<JobKey>) -> Bool {
+  match option.key {
+    some(:step(_) | :largest) => option.text.bytes.last() is some('0'..='9')
     some(:source | :preset) | none => false
   }
 }

@@ -159,9 +159,11 @@ test "largest isn't read as far as a comma in its size" {
   expect mistake_in("job x source=a,pad=4k,{option}") == "{option}: a number can't have a comma"
 }
 
-test "largest can come before an unknown option that starts with a digit" {
+test "an unknown option can start with a digit after largest, unless that ends in one" {
   next = each("2pass", "10bit", "3d")
-  expect steps_of("source=a,fps=24,largest={each("3840x2160", "4k")},{next}") == "fps=24,{next}"
+  expect steps_of("source=a,fps=24,largest=4k,{next}") == "fps=24,{next}"
+  expect mistake_in("job x source=a,fps=24,largest=3840x2160,{next}")
+    == "largest=3840x2160,{next}: a number can't have a comma"
 }
 
 test "a job gets the source and the preset that it names, whatever is in the name" {

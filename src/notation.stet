@@ -136,13 +136,12 @@ pub spec fn may_cut_a_step(options: [[u8]]) -> Bool {
   }
 }
 
-// Whether `largest` ends at a comma that may be inside its size, since just digits follow it, or
-// the three digits that follow a comma in the thousands.
+// Whether `largest` ends at a comma that's between two digits, so it may have part of its size.
 pub spec fn may_cut_largest(options: [[u8]]) -> Bool {
   any at in 1..options.size {
     options[at - 1].cut('=').0 == "largest"
       and options[at - 1].last() is some('0'..='9')
-      and (is_digits(options[at]) or (options[at].size > 3 and is_digits(options[at][..3])))
+      and options[at].first() is some('0'..='9')
   }
 }
 

@@ -11,6 +11,10 @@ pub data Source { name: Text, size: FrameSize, rate: FrameRate, seconds: Seconds
 // A job's name is also the name of its output. Its presets have been expanded.
 pub data Job { name: Text, source: Source, steps: List<Step> }
 
-pub data Worker { name: Text, memory_mib: Positive }
+pub type Cores = Int where 1 <= it <= 65_536
+
+pub data Worker { name: Text, memory_mib: Positive, stated_cores: Cores? = none }
+
+pub fn Worker.cores(self) -> Cores { @stated_cores else 1 }
 
 pub fn Job.has_unknown_option(self) -> Bool { @steps.any(step => step is :unknown(_, _)) }

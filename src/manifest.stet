@@ -2,7 +2,7 @@
 import settings
 import ./cost_model { size_after }
 import ./frame_rate { FrameRate }
-import ./jobs { Job, Seconds, Source, Worker }
+import ./jobs { Cores, Job, Seconds, Source, Worker }
 import ./notation {
   ask_for, describe_source, describe_worker, may_cut_a_step, may_cut_largest, names_source,
   size_unknown_steps, state_largest,
@@ -23,7 +23,7 @@ pub type Manifest {
   claim every name, _ in @sources { name.bytes.parts(',').size == 1 }
   claim every name, _ in @presets { name.bytes.parts(',').size == 1 }
 
-type WorkerKey = | memory
+type WorkerKey = memory | cores
 type SourceKey = size | fps | seconds
 type JobKey = source | preset | largest | step(StepKey)
 
@@ -160,7 +160,13 @@ fn read_worker(name: Str, text: Str) -> Worker {
 
   given = split_known(text, WorkerKey.all, key => key.name)
   memory = only_one(given, :memory, "memory")
-  Worker { name, memory_mib: memory.parse_value("1MiB or more, such as 8GiB", parse_mebibytes) }
+  memory_mib = memory.parse_value("1MiB or more, such as 8GiB", parse_mebibytes)
+  Worker { name, memory_mib, stated_cores: read_cores(given) }
+}
+
+fn read_cores(given: [Option<WorkerKey>]) -> Cores? {
+  stated = try at_most_one(given, :cores, "cores")
+  stated.parse_value("a whole number from 1 to 65536", n => Cores.of(try n.parse_digits(10)))
 }
 
 // This rounds down, so that a worker is never thought to have more than it does.
@@ -213,9 +219,7 @@ fn read_largest(given: [Option<JobKey>]) -> FrameSize? {
   proved require every option in given { has_right_key(option) }
   claim if succeeds { state_largest(texts_of(given), result) }
 
-  stated = given.filter(option => option.key == :largest)
-  if stated.size > 1 { fail Mistake { message: "largest can only be given once" } }
-  steps.read_size(try stated.first())
+  steps.read_size(try at_most_one(given, :largest, "largest"))
 }
 
 spec fn is_impossible_crop(job: Job, at: Int) -> Bool {
@@ -295,6 +299,28 @@ fn only_one<K: Equal + Copy>(given: [Option<K>], key: K, name: Str) -> Option<K>
     else fail Mistake { message: "{name} has to be given exactly once" }
 
   option
+}
+
+fn at_most_one<K: Equal + Copy>(given: [Option<K>], key: K, name: Str) -> Option<K>? {
+  claim if succeeds and result is some(option) {
+    option.key == key and any each in given { identical(each, option) }
+  }
+
+  claim if succeeds {
+    every each in given {
+      if each.key == key { result is some(option) and identical(each, option) }
+    }
+  }
+
+  claim if succeeds {
+    given.count(each => each.key == key) == if result is none { 0 } else { 1 }
+  }
+
+  claim succeeds == (given.count(each => each.key == key) <= 1)
+
+  stated = given.filter(each => each.key == key)
+  if stated.size > 1 { fail Mistake { message: "{name} can only be given once" } }
+  stated.first()
 }
 
 fn split_steps(text: Str) -> List<Option<JobKey>> {

@@ -184,3 +184,25 @@ test "a job's or a worker's name can have a comma" {
   read = manifest_of("worker a,b memory=1GiB\njob c,d source=a")
   expect read.workers.keys() == ["a,b"] and read.jobs.keys() == ["c,d"]
 }
+
+test "a worker has one core, unless it states more" {
+  read = manifest_of("""
+    worker x memory=1GiB
+    worker y cores=4,memory=1GiB
+    worker z memory=1GiB,cores=65536
+    """)
+  expect read.workers.values().map(worker => worker.cores()) == [1, 4, 65_536]
+}
+
+test "cores is given once, as a whole number in range" {
+  option = each("cores", "cores=", "cores=0", "cores=65537", "cores=+2", "cores=2x", "cores=1.5")
+  expect mistake_in("worker w memory=1GiB,{option}")
+    == "{option}: expected a whole number from 1 to 65536"
+  expect mistake_in("worker w cores=2,memory=1GiB,cores=2") == "cores can only be given once"
+  expect mistake_in("worker w memory=1GiB,cores=1,024") == "024: unknown option"
+  expect mistake_in("worker w cores=2") == "memory has to be given exactly once"
+}
+
+test "cores is an unknown option in a job" {
+  expect jobs_of(["source=a,cores=2"])[0].steps == [:unknown("cores=2", none)]
+}

@@ -214,13 +214,22 @@ pub spec fn describe_source(options: [[u8]], source: Source) -> Bool {
     }
 }
 
-// Whether the worker has the memory that's written, rounded down to a MiB.
+// Whether the options give the worker's memory, rounded down to a MiB, any cores that it states,
+// and nothing else.
 pub spec fn describe_worker(options: [[u8]], worker: Worker) -> Bool {
-  options is [option]
-    and value_for(option, "memory") is some(text)
-    and is_text(text)
-    and settings.SizeBase.decimal.parse_size(text) is some(bytes)
-    and 0 <= bytes - worker.memory_mib * 1_048_576 < 1_048_576
+  has_memory = any option in options {
+    value_for(option, "memory") is some(text)
+      and is_text(text)
+      and settings.SizeBase.decimal.parse_size(text) is some(bytes)
+      and 0 <= bytes - worker.memory_mib * 1_048_576 < 1_048_576
+  }
+
+  cores = worker.stated_cores else return has_memory and options.size == 1
+  has_memory and options.size == 2 and any option in options {
+    value_for(option, "cores") is some(text)
+      and is_digits(text)
+      and value_of_digits(text, 10) == cores
+  }
 }
 
 pub spec fn is_blank_or_comment(line: [u8]) -> Bool {

@@ -1,11 +1,12 @@
 // Reads the input, in which each line declares a worker, a source, a preset or a job.
 import settings
 import ./cost_model { size_after }
+import ./due { Due }
 import ./frame_rate { FrameRate }
 import ./jobs { Cores, Job, Seconds, Source, Worker }
 import ./notation {
-  ask_for, describe_source, describe_worker, may_cut_a_step, may_cut_largest, names_source,
-  size_unknown_steps, state_largest,
+  ask_for, describe_source, describe_worker, give_due, may_cut_a_step, may_cut_due, may_cut_largest,
+  names_source, size_unknown_steps, state_due, state_largest,
 }
 import ./numbers { Positive }
 import ./options { Mistake, Option }
@@ -24,17 +25,18 @@ pub type Manifest {
   claim every name, _ in @presets { name.bytes.parts(',').size == 1 }
 
 type WorkerKey = memory | cores
-type SourceKey = size | fps | seconds
-type JobKey = source | preset | largest | step(StepKey)
+type SourceKey = size | fps | seconds | due
+type JobKey = source | preset | largest | due | step(StepKey)
 
 const job_keys: List<JobKey> =
-  StepKey.all.map(key => JobKey.step(key)) + [:source, :preset, :largest]
+  StepKey.all.map(key => JobKey.step(key)) + [:source, :preset, :largest, :due]
 
 fn JobKey.text(self) -> Text {
   match self {
     :source => "source"
     :preset => "preset"
     :largest => "largest"
+    :due => "due"
     :step(key) => key.name
   }
 }
@@ -111,14 +113,17 @@ spec fn Manifest.has_added(
       and names_source(written, before.sources, job.source)
       and ask_for(written, before.presets, job.steps)
       and size_unknown_steps(written, job.steps)
+      and give_due(written, job)
       and not may_cut_a_step(written)
       and not may_cut_largest(written)
+      and not may_cut_due(written)
       and every at in 0..job.steps.size { not is_impossible_crop(job, at) }
   } else if kind == "preset" {
     preset = added_as(@presets, before.presets, name) else return false
     identical(self, Manifest { ..before, presets: @presets })
       and ask_for(written, before.presets, preset)
       and state_largest(written, none)
+      and state_due(written, none)
       and not may_cut_a_step(written)
   } else if kind == "source" {
     source = added_as(@sources, before.sources, name) else return false
@@ -185,15 +190,16 @@ fn read_source(name: Str, text: Str) -> Source {
   seconds = only_one(given, :seconds, "seconds")
     .parse_value("a whole number from 1 to 1000000000", n => Seconds.of(try n.parse_digits(10)))
   proof each_option_has_one_key(given)
-  Source { name, size, rate, seconds }
+  Source { name, size, rate, seconds, due: read_due(given, :due) }
 }
 
 fn Manifest.read_preset(self, text: Str) -> List<Step> {
   claim if succeeds and not text.is_empty() { ask_for(text.bytes.parts(','), @presets, result) }
   claim if succeeds and not text.is_empty() { state_largest(text.bytes.parts(','), none) }
+  claim if succeeds and not text.is_empty() { state_due(text.bytes.parts(','), none) }
 
   given = split_steps(text)
-  if given.any(option => option.key is some(:source | :preset | :largest)) {
+  if given.any(option => option.key is some(:source | :preset | :largest | :due)) {
     fail Mistake { message: "a preset can only list steps" }
   }
 
@@ -207,10 +213,12 @@ fn Manifest.read_job(self, name: Str, text: Str) -> Job {
 
   claim if succeeds { names_source(text.bytes.parts(','), @sources, result.source) }
   claim if succeeds { size_unknown_steps(text.bytes.parts(','), result.steps) }
+  claim if succeeds { give_due(text.bytes.parts(','), result) }
 
   given = split_steps(text)
   source = look_up(@sources, only_one(given, :source, "source"))
-  job = Job { name, source, steps: @read_steps(given, read_largest(given)) }
+  requested = @read_steps(given, read_largest(given))
+  job = Job { name, source, steps: requested, due: read_due(given, :due) else source.due }
   check_crops(job)
   job
 }
@@ -220,6 +228,10 @@ fn read_largest(given: [Option<JobKey>]) -> FrameSize? {
   claim if succeeds { state_largest(texts_of(given), result) }
 
   steps.read_size(try at_most_one(given, :largest, "largest"))
+}
+
+fn read_due<K: Equal + Copy>(given: [Option<K>], key: K) -> Due? {
+  due.read(try at_most_one(given, key, "due"))
 }
 
 spec fn is_impossible_crop(job: Job, at: Int) -> Bool {
@@ -267,7 +279,7 @@ fn Manifest.read_steps(self, given: [Option<JobKey>], largest: FrameSize?) -> Li
     invariant ask_for(texts_of(given)[..done], @presets, requested)
 
     match option.key {
-      some(:source | :largest) => {}
+      some(:source | :largest | :due) => {}
       some(:preset) =>
         requested.append(look_up(@presets, option).map(step => step.with_largest(largest)))
       some(:step(key)) => requested.push(steps.read_step(key, option))
@@ -334,6 +346,7 @@ fn split_steps(text: Str) -> List<Option<JobKey>> {
 
   claim if succeeds { not may_cut_a_step(texts_of(result)) }
   claim if succeeds { not may_cut_largest(texts_of(result)) }
+  claim if succeeds { not may_cut_due(texts_of(result)) }
 
   given = split_nonempty(text, job_keys, JobKey.text)
   check_numbers_are_whole(given)
@@ -355,6 +368,7 @@ fn check_numbers_are_whole(given: [Option<JobKey>]) {
 fn could_go_on(option: Option<JobKey>) -> Bool {
   match option.key {
     some(:step(_) | :largest) => option.text.bytes.last() is some('0'..='9')
+    some(:due) => true  // as in "due=1h,30m"
     some(:source | :preset) | none => false
   }
 }

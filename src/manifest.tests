@@ -206,3 +206,41 @@ test "cores is given once, as a whole number in range" {
 test "cores is an unknown option in a job" {
   expect jobs_of(["source=a,cores=2"])[0].steps == [:unknown("cores=2", none)]
 }
+
+test "due can be anywhere in a job, and isn't a step" {
+  var written: List<Text> = ["deinterlace", "source=a", "preset=small"]
+  written.insert(each(0..=3), "due=1h30m5s")
+  job = jobs_of([written.join(",")])[0]
+  expect job.due == 5405 and job.steps == jobs_of(["source=a,deinterlace,preset=small"])[0].steps
+}
+
+test "a source's due time is for its jobs that give none" {
+  read = manifest_of("""
+    source c size=4k,due=90m,fps=24,seconds=1
+    job inherited source=c
+    job sooner source=c,due=1m
+    job later source=c,due=2h
+    job whenever source=a
+    """)
+  expect read.jobs.values().map(job => job.due) == [5400, 60, 7200, none]
+}
+
+test "due is given once, with a valid time" {
+  line = each("job x source=a", "source c size=4k,fps=24,seconds=1")
+  expect mistake_in("{line},due=1h,due={each("1h", "2h")}") == "due can only be given once"
+
+  option = each("due", "due=", "due=90", "due=0s", "due=1000001h")
+  expect mistake_in("{line},{option}")
+    == "{option}: expected a time such as 36h, 90m or 1h30m5s, from 1s to 1000000h"
+}
+
+test "a preset or a worker can't have a due time" {
+  expect mistake_in("preset p fps=24,due=1h") == "a preset can only list steps"
+  expect mistake_in("worker w memory=1GiB,due=1h") == "due=1h: unknown option"
+}
+
+test "due isn't read as far as a comma in its time" {
+  option = each("due=1h,30m", "due=1,000h", "due=5s,2pass")
+  expect mistake_in("job x source=a,{option}") == "{option}: a number can't have a comma"
+  expect mistake_in("source c size=4k,fps=24,seconds=1,due=1h,30m") == "30m: unknown option"
+}

@@ -1,7 +1,7 @@
 // What the values in an option string mean, as README.md gives them, for claims to use. It shares
 // no code with the readers, so that a slip in one of those can't change both.
 import settings
-import ./jobs { Source, Worker }
+import ./jobs { Job, Source, Worker }
 import ./steps { FrameSize, Step }
 
 // A number as it was written, which may not be in lowest terms.
@@ -70,6 +70,22 @@ pub spec fn bitrate_of(text: [u8]) -> (Fraction?, Int) {
 
 pub spec fn spells_bitrate(text: [u8], bits_per_second: Int) -> Bool {
   bitrate_of(text) is (some(written), unit) and written.equals(bits_per_second, unit)
+}
+
+// Whether the text is whole hours, minutes and seconds, in that order, that add up to `total`
+// seconds. Any of the three can be left out.
+pub spec fn spells_time(text: [u8], total: Int) -> Bool {
+  count_of(text, 'h') is some((hours, after_hours))
+    and count_of(after_hours, 'm') is some((minutes, after_minutes))
+    and count_of(after_minutes, 's') is some((seconds, rest))
+    and rest.size == 0
+    and (hours * 60 + minutes) * 60 + seconds == total
+}
+
+// How many of a unit the text starts with, and the rest of the text.
+spec fn count_of(text: [u8], unit: u8) -> (Int, [u8])? {
+  (count, some(rest)) = text.cut(unit) else return (0, text)
+  if is_digits(count) { (value_of_digits(count, 10), rest) } else { none }
 }
 
 // Whether an option with this key and value asks for `step`, which is one that the planner knows.
@@ -145,6 +161,13 @@ pub spec fn may_cut_largest(options: [[u8]]) -> Bool {
   }
 }
 
+// Whether a digit follows the comma after a `due`, so it may have part of its time.
+pub spec fn may_cut_due(options: [[u8]]) -> Bool {
+  any at in 1..options.size {
+    options[at - 1].cut('=').0 == "due" and options[at].first() is some('0'..='9')
+  }
+}
+
 // Whether these options ask for just the steps in `path`, in order, with each preset's steps in its
 // place.
 pub spec fn ask_for(options: [[u8]], presets: Map<Text, List<Step>>, path: [Step]) -> Bool {
@@ -153,7 +176,7 @@ pub spec fn ask_for(options: [[u8]], presets: Map<Text, List<Step>>, path: [Step
   last = options.last() else return path.size == 0
   earlier = options[..options.size - 1]
   (key, value) = last.cut('=')
-  if key == "source" or key == "largest" { return ask_for(earlier, presets, path) }
+  if key == "source" or key == "largest" or key == "due" { return ask_for(earlier, presets, path) }
   if key == "preset" {
     preset = declared_as(presets, value) else return false
     start = path.size - preset.size
@@ -189,6 +212,22 @@ pub spec fn size_unknown_steps(options: [[u8]], path: [Step]) -> Bool {
   }
 }
 
+// Whether the options give just this time as `due`, or don't have that key if it's none.
+pub spec fn state_due(options: [[u8]], due: Int?) -> Bool {
+  is_given = any option in options { option.cut('=').0 == "due" }
+  seconds = due else return not is_given
+  is_given and every option in options {
+    if option.cut('=').0 == "due" {
+      option.cut('=').1 is some(text) and spells_time(text, seconds)
+    }
+  }
+}
+
+// Whether the job is due when its options say, or when its source is if they don't.
+pub spec fn give_due(options: [[u8]], job: Job) -> Bool {
+  if state_due(options, none) { job.due == job.source.due } else { state_due(options, job.due) }
+}
+
 // Whether one of the options names a source, and each that does names this one.
 pub spec fn names_source(options: [[u8]], sources: Map<Text, Source>, source: Source) -> Bool {
   (any option in options { option.cut('=').0 == "source" }) and every option in options {
@@ -196,9 +235,14 @@ pub spec fn names_source(options: [[u8]], sources: Map<Text, Source>, source: So
   }
 }
 
-// Whether the options give the source's size, rate and length, and nothing else.
+// Whether the options give the source's size, rate and length, any due time, and nothing else.
 pub spec fn describe_source(options: [[u8]], source: Source) -> Bool {
-  options.size == 3
+  options.size == (if source.due is none { 3 } else { 4 })
+    and (if source.due is some(due) {
+      any option in options {
+        value_for(option, "due") is some(text) and spells_time(text, due)
+      }
+    })
     and (any option in options {
       value_for(option, "size") is some(text) and spells_size(text, source.size)
     })

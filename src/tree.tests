@@ -6,6 +6,10 @@ test "equivalent jobs share every step" {
   expect count_steps(["source=a,preset=small", "scale=640x360,fps=24.0,source=a"]) == 3
 }
 
+test "jobs with different due times share their steps" {
+  expect count_steps(["source=a,fps=24,due=1h", "due=2h,source=a,fps=24", "source=a,fps=24"]) == 2
+}
+
 test "a job can end where another goes on" {
   expect count_steps(["source=a,preset=small", "source=a,scale=360p", "source=a"]) == 3
 }

@@ -9,9 +9,13 @@ spec fn has_right_key(option: Option<JobKey>) -> Bool {
     some(:source) => name == "source" and value == option.value
     some(:preset) => name == "preset" and value == option.value
     some(:largest) => name == "largest" and value == option.value
+    some(:due) => name == "due" and value == option.value
     some(:step(key)) => name == key.name and value == option.value
-    none =>
-      name != "source" and name != "preset" and name != "largest" and not notation.is_step_key(name)
+    none => name != "source"
+      and name != "preset"
+      and name != "largest"
+      and name != "due"
+      and not notation.is_step_key(name)
   }
 }
 
@@ -21,4 +25,5 @@ proof fn each_option_has_one_key(given: [Option<SourceKey>]) {
     == given.count(each => each.key == :size)
       + given.count(each => each.key == :fps)
       + given.count(each => each.key == :seconds)
+      + given.count(each => each.key == :due)
 }

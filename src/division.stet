@@ -1,9 +1,10 @@
 // Decides which jobs run together, and on which worker. The best answer is as hard to find as a
 // best bin packing, so this is greedy.
 import ./cost_model { fits_on_some, memory_to, path_memory }
-import ./estimate { Cost }
+import ./estimate { Cost, Nanoseconds }
 import ./group_memory { is_used_by, memory_for }
 import ./jobs { Job, Worker }
+import ./soonest
 import ./tree { Tree }
 
 part proofs/division
@@ -32,8 +33,12 @@ pub spec fn NoWorkerFits.describes(self, job: Job) -> Bool {
 // Some jobs that will run together, and the cost of their steps below some point in the tree.
 type Group { jobs: List<Size>, cost: Cost }
 
+pub type Method =
+  | untimed  // share all that fits, and even out the workers' CPU time
+  | timed    // share all that fits, and end the most urgent batches soonest
+
 // This only fails if some job is too big for every worker by itself.
-pub fn divide(tree: Tree, workers: [Worker]) -> Division {
+pub fn divide(tree: Tree, workers: [Worker], method: Method = :untimed) -> Division {
   claim succeeds == every output in tree.outputs { fits_on_some(workers, output.job) }
   claim if fails refusal {
     any output in tree.outputs {
@@ -58,7 +63,11 @@ pub fn divide(tree: Tree, workers: [Worker]) -> Division {
   var groups = cut_to_fit(tree, capacity_mib)
 
   // Long batches go first, so that the short ones can even out the loads.
-  groups.sort_with((a, b) => a.cost.cpu_ns > b.cost.cpu_ns)
+  if method is :untimed {
+    groups.sort_with((a, b) => a.cost.cpu_ns > b.cost.cpu_ns)
+  } else {
+    groups.sort_by(group => rank(group, tree))
+  }
 
   batch_of_job = find_groups(groups, tree.outputs.size)
   prove every batch, group in groups {
@@ -67,7 +76,25 @@ pub fn divide(tree: Tree, workers: [Worker]) -> Division {
     group_memory.fewer_jobs_need_no_more(tree, jobs_in(batch_of_job, batch), group.jobs)
   }
 
-  Division { batch_of_job, worker_of_batch: choose_workers(groups, workers) }
+  worker_of_batch = if method is :untimed {
+    choose_workers(groups, workers)
+  } else {
+    choose_soonest(groups, workers)
+  }
+
+  Division { batch_of_job, worker_of_batch }
+}
+
+// A timed plan takes groups by their earliest due time, then longest first, then by their first
+// job.
+fn rank(group: Group, tree: Tree) -> (Int, i128, Int) {
+  var due = Int.max_value(), first_job = Int.max_value()
+  for job in group.jobs {
+    if tree.outputs[job].job.due is some(own) { due = min(due, own) }
+    first_job = min(first_job, job)
+  }
+
+  (due, -group.cost.cpu_ns, first_job)
 }
 
 // Returns the position of each job's group.
@@ -267,6 +294,28 @@ fn choose_workers(groups: [Group], workers: [Worker]) -> List<Size> {
     worker =
       by_memory[too_small..].min_by(at => loads[at].cpu_ns) else panic("a group was cut to fit")
     loads[worker] = loads[worker].plus(group.cost)
+    chosen.push(worker)
+  }
+
+  chosen
+}
+
+// Gives each group to the worker that can hold it and would end it soonest.
+fn choose_soonest(groups: [Group], workers: [Worker]) -> List<Size> {
+  proved require every group in groups {
+    any worker in workers { group.cost.memory_mib <= worker.memory_mib }
+  }
+
+  claim never panics except [Cost.plus]
+  claim result.size == groups.size
+  claim every at, worker in result {
+    worker < workers.size and groups[at].cost.memory_mib <= workers[worker].memory_mib
+  }
+
+  var loads = List<Nanoseconds>.filled(workers.size, 0), chosen = List<Size>()
+  for group in groups {
+    worker = soonest.choose_worker(workers, loads, group.cost) else panic("a group was cut to fit")
+    loads[worker] = estimate.add_time(loads[worker], group.cost.cpu_ns)
     chosen.push(worker)
   }
 

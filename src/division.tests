@@ -1,5 +1,5 @@
 // At 1080p, decoding takes 64 MiB, denoising 40, a change of rate 22 and H.264 194.
-import ./fixtures { jobs_of, workers_of }
+import ./fixtures { fleet_of, jobs_of, workers_of }
 
 fn divided(option_strings: [Text], memories_mib: [Int]) -> Division {
   divide(Tree.of(jobs_of(option_strings)), workers_of(memories_mib))
@@ -42,4 +42,34 @@ test "a job that no worker can hold is refused" {
   }
 
   expect divided(["source=a"], []) fails NoWorkerFits { job: "j0", memory_mib: 64 }
+}
+
+fn timed(option_strings: [Text], fleet: [(Int, Int)]) -> Division {
+  divide(Tree.of(jobs_of(option_strings)), fleet_of(fleet), :timed)
+}
+
+test "timed batches go by their earliest due time, and one with none comes last" {
+  requests: List<Text> = [
+    "source=a,hdr", "source=a,hdr,due=2h", "source=b,due=1000000h", "source=b,fps=1,due=1h",
+  ]
+  expect timed(requests, [(1000, 1)]).batch_of_job == [2, 1, 0, 0]
+}
+
+test "batches that are due together go longest first, and then by their first job" {
+  due = each("", ",due=1h")
+  requests: List<Text> = [
+    "source=a", "source=b", "source=b,fps=1", "source=a,fps=1", "source=a,hdr",
+  ]
+  expect timed(requests.map(text => text + due), [(1000, 1)]).batch_of_job == [1, 2, 2, 1, 0]
+}
+
+test "a timed batch goes to the worker that would end it soonest, even if that one is busy" {
+  requests = List<Text>.filled(4, "source=a,hdr")
+  expect timed(requests, [(1000, 2), (1000, 5), (100, 64)]).worker_of_batch == [1, 1, 0, 1]
+}
+
+test "workers that would end a batch together are chosen by less memory, and then by line" {
+  requests = List<Text>.filled(3, "source=a,hdr")
+  expect timed(requests, [(2000, 1), (1000, 1), (1000, 1)]).worker_of_batch == [1, 2, 0]
+  expect timed(requests, [(2000, 2), (1000, 1)]).worker_of_batch == [0, 1, 0]
 }

@@ -8,10 +8,16 @@ import ./tree { Node, Tree, root_of, steps_to }
 
 part proofs/estimate
 
-pub data Cost { memory_mib: Int = 0, cpu_ns: i128 = 0 }
+pub type Nanoseconds = i128 where it >= 0
+pub data Cost { memory_mib: Int = 0, cpu_ns: Nanoseconds = 0 }
 
 pub fn Cost.plus(self, other: Cost) -> Cost {
   Cost { memory_mib: @memory_mib + other.memory_mib, cpu_ns: @cpu_ns + other.cpu_ns }
+}
+
+// A total time can only overflow in Cost.plus, which is where the claims about panics allow it.
+pub fn add_time(a: Nanoseconds, b: Nanoseconds) -> Nanoseconds {
+  Cost { cpu_ns: a }.plus(Cost { cpu_ns: b }).cpu_ns
 }
 
 // Every step needs this much beside its frames.

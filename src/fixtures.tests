@@ -53,3 +53,10 @@ pub fn Request.path(self) -> Text {
 pub fn workers_of(memories_mib: [Int]) -> List<Worker> {
   List.filled_by(memories_mib.size, at => Worker { name: "w{at}", memory_mib: memories_mib[at] })
 }
+
+// Returns workers named w0, w1 and so on, each with this memory in MiB and these cores.
+pub fn fleet_of(sizes: [(Int, Int)]) -> List<Worker> {
+  var workers = workers_of(sizes.map(size => size.0))
+  for at, size in sizes { workers[at].stated_cores = size.1 }
+  workers
+}

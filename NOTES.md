@@ -78,3 +78,4 @@ A user may also notice these:
   hold it.
 - A part of a due time can be zero or over 59, as in `0h90m`. Only the total has limits.
 - A job's own `due` replaces its source's, even if it's later.
+- A worker's cores are printed like the plan's other counts, as in `1,024 cores`.

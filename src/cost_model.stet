@@ -70,6 +70,11 @@ pub spec fn tree_memory(nodes: [Node]) -> Int {
   range_list(0, nodes.size).sum(at => node_memory(nodes, at))
 }
 
+// The nanoseconds of CPU time that all of a tree's steps take.
+pub spec fn tree_time(nodes: [Node]) -> Int {
+  range_list(0, nodes.size).sum(at => node_time(nodes, at))
+}
+
 spec fn frames_held(step: Step?) -> Int {
   match step {
     none => 16

@@ -1,6 +1,8 @@
 // Estimates each step's memory and processor time from the video that passes through it.
 // cost_model.stet says what the answers should be, so a figure has to be changed in both.
-import ./cost_model { memory_to, node_memory, node_time, path_time, time_to, tree_memory }
+import ./cost_model {
+  memory_to, node_memory, node_time, path_time, time_to, tree_memory, tree_time,
+}
 import ./frame_rate { FrameRate }
 import ./jobs { Seconds }
 import ./steps { FrameSize, Step }
@@ -130,7 +132,7 @@ pub fn path_costs(tree: Tree) -> List<Cost> {
 // A tree runs as one pipeline, so all of its steps hold their memory at once.
 pub fn total(tree: Tree) -> Cost {
   claim result.memory_mib == tree_memory(tree.nodes)
-  claim result.cpu_ns == range_list(0, tree.nodes.size).sum(at => node_time(tree.nodes, at))
+  claim result.cpu_ns == tree_time(tree.nodes)
 
   sum(node_costs(tree))
 }

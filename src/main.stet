@@ -18,6 +18,7 @@ table Failure | exit_code: u8 {
   bad_input   | 1
   unreadable  | 2
   output_lost | 3
+  late        | 4
 }
 
 fn tell(message: Str) { io.print_error("stepplan: {message}") }
@@ -59,7 +60,7 @@ fn run(arguments: Arguments) {
   workers = declared.workers.values()
   for job in requests { warn_of_unknown_options(job) }
 
-  planned = Plan(requests, workers) catch e {
+  planned = Plan(requests, workers, declared.is_timed()) catch e {
     tell("job {e.job} needs {e.memory_mib.with_commas()} MiB, and no worker has that much")
     fail Failure.bad_input
   }
@@ -68,6 +69,8 @@ fn run(arguments: Arguments) {
     tell("the output is incomplete: {e}")
     fail Failure.output_lost
   }
+
+  if not planned.late.is_empty() { fail Failure.late }
 }
 
 fn main() -> u8 {

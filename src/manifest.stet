@@ -43,6 +43,13 @@ fn JobKey.text(self) -> Text {
 
 pub fn Manifest.new() -> Manifest { Manifest {} }
 
+// Whether any line gives `cores` or `due`.
+pub fn Manifest.is_timed(self) -> Bool {
+  @workers.any((_, worker) => worker.stated_cores is not none)
+    or @sources.any((_, source) => source.due is not none)
+    or @jobs.any((_, job) => job.due is not none)
+}
+
 // Adds a line such as "job web source=dune.mov,scale=720p". It can refer to the lines before it.
 pub fn Manifest.add_line(edit self, line: [u8]) {
   // Only a blank line or a comment is skipped. Any other adds what its three words declare.

@@ -1,23 +1,47 @@
 // The plan that's printed: batches, each of which is a tree of steps for one worker.
 import ./cost_model { fits_on_some, tree_memory }
 import ./division { Division, jobs_in }
+import ./elapsed { Elapsed }
 import ./estimate
 import ./group_memory
 import ./jobs { Job, Worker }
+import ./timing { LateJob, are_ends_of, report_of }
 import ./tree { Tree }
 
 // A worker runs its batches one at a time.
 pub data Batch { worker: Worker, tree: Tree }
 
-pub type Plan { pub readonly batches: List<Batch> }
+pub type Plan {
+  pub readonly batches: List<Batch>,
+  pub readonly ends: List<Elapsed>,  // when each batch ends
+  pub readonly late: List<LateJob>,  // in the order of the input
+  pub readonly is_timed: Bool,       // whether it was planned by cores and due times
+}
   // No worker is given more at once than its memory holds.
   claim every batch in @batches { tree_memory(batch.tree.nodes) <= batch.worker.memory_mib }
+
+  // A job is reported late just if its batch ends after its due time.
+  claim are_ends_of(@ends, @batches) and lists_just_the_late(@late, @batches, @ends)
+
+spec fn lists_just_the_late(late: [LateJob], batches: [Batch], ends: [Elapsed]) -> Bool {
+  ends.size == batches.size
+    and (every at, batch in batches {
+      every output in batch.tree.outputs {
+        if report_of(output.job, ends[at]) is some(report) { late.has(report) }
+      }
+    })
+    and every report in late {
+      any at, batch in batches {
+        any output in batch.tree.outputs { report_of(output.job, ends[at]) == report }
+      }
+    }
+}
 
 pub spec fn times_planned(batches: [Batch], job: Job) -> Int {
   batches.sum(batch => batch.tree.outputs.count(output => output.job == job))
 }
 
-pub fn Plan.new(requests: [Job], workers: [Worker]) -> Plan {
+pub fn Plan.new(requests: [Job], workers: [Worker], is_timed: Bool = false) -> Plan {
   // There's a plan just if each job, by itself, fits on some worker.
   claim succeeds == every job in requests { fits_on_some(workers, job) }
 
@@ -43,13 +67,15 @@ pub fn Plan.new(requests: [Job], workers: [Worker]) -> Plan {
   }
 
   whole = Tree.of(requests)
-  chosen = division.divide(whole, workers)
+  chosen = division.divide(whole, workers, if is_timed { :timed } else { :untimed })
   batches = build_batches(requests, workers, chosen)
   prove every at, batch in batches { tree_memory(batch.tree.nodes) <= batch.worker.memory_mib } by {
     group_memory.own_tree_needs_no_more(batch.tree, whole, jobs_in(chosen.batch_of_job, at))
   }
 
-  Plan { batches }
+  ends = timing.ends_of(batches)
+  late = timing.find_late(requests, chosen.batch_of_job.map(batch => ends[batch]))
+  Plan { batches, ends, late, is_timed }
 }
 
 // Each batch's tree is built from the jobs themselves, so Tree's claims cover what's printed.

@@ -48,6 +48,7 @@ test "a worker's longest batch is listed first" {
 }
 
 expect render(Plan([], []), []) == "There are no jobs.\n"
+expect core_count(Worker { name: "w", memory_mib: 1, stated_cores: 65_536 }) == "65,536 cores"
 expect cpu_time(90_061_999_999_999) == "25h01m01s of CPU time"
 
 // An output as a reader of the plan finds it, by following the lines up from its name.

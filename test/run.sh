@@ -30,6 +30,11 @@ expect_text out 'h264=1000k => x => y'
 expect_exit 3 sh -c '"$PROGRAM" in > /dev/full'
 expect_text err 'the output is incomplete'
 
+sed 's/seconds=100/&,due=1s/' in > late
+expect_exit 4 "$PROGRAM" late
+expect_text out 'Late: job y, due at 0h00m01s, ready at 0h03m34s'
+expect_exit 3 sh -c '"$PROGRAM" late > /dev/full'
+
 echo 'job z source=a,fps=24x' >> in
 expect_exit 1 "$PROGRAM" < in
 expect_text err 'line 5: fps=24x'

@@ -1,0 +1,63 @@
+// Works out when each batch of a plan ends, and which jobs are late.
+import ./cost_model { tree_time }
+import ./due { Due }
+import ./elapsed { Elapsed }
+import ./estimate { Nanoseconds }
+import ./jobs { Job }
+import ./plan { Batch }
+
+pub data LateJob { name: Text, due: Due, ready: Elapsed }
+
+// Each worker runs its batches back to back, so a batch ends when its worker's cores have done its
+// steps and those of the worker's earlier batches.
+pub spec fn are_ends_of(ends: [Elapsed], batches: [Batch]) -> Bool {
+  ends.size == batches.size and every at, end in ends {
+    end.cpu_ns == work_of(batches[at].worker.name, batches[..at + 1])
+      and end.cores == (batches[at].worker.stated_cores else 1)
+  }
+}
+
+spec fn work_of(worker: Text, batches: [Batch]) -> Int {
+  batches.sum(batch => if batch.worker.name == worker { tree_time(batch.tree.nodes) } else { 0 })
+}
+
+pub fn ends_of(batches: [Batch]) -> List<Elapsed> {
+  claim are_ends_of(result, batches)
+
+  var loads = Map<Text, Nanoseconds>(), ends = List<Elapsed>()
+  for batch in batches {
+    edit load = loads.get_or_insert(batch.worker.name, 0)
+    load = estimate.add_time(load, estimate.total(batch.tree).cpu_ns)
+    ends.push(Elapsed { cpu_ns: load, cores: batch.worker.cores() })
+  }
+
+  ends
+}
+
+// What's reported of a job that's ready at this time, which is nothing unless it's late.
+pub spec fn report_of(job: Job, ready: Elapsed) -> LateJob? {
+  due = try job.due
+  if ready.cpu_ns <= due * 1_000_000_000 * ready.cores { return none }
+  LateJob { name: job.name, due, ready }
+}
+
+// Returns the jobs that are late, in order, given when each is ready.
+pub fn find_late(requests: [Job], ready: [Elapsed]) -> List<LateJob> {
+  proved require ready.size == requests.size
+  claim every at, job in requests {
+    if report_of(job, ready[at]) is some(report) { result.has(report) }
+  }
+
+  claim every report in result {
+    any at, job in requests { report_of(job, ready[at]) == report }
+  }
+
+  var late = List<LateJob>()
+  for at, job in requests {
+    if job.due is some(due) and ready[at].cpu_ns > elapsed.work_by(due, ready[at].cores) {
+      late.push(LateJob { name: job.name, due, ready: ready[at] })
+    }
+  }
+
+  late
+}

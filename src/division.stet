@@ -36,6 +36,7 @@ type Group { jobs: List<Size>, cost: Cost }
 pub type Method =
   | untimed  // share all that fits, and even out the workers' CPU time
   | timed    // share all that fits, and end the most urgent batches soonest
+  | alone    // share nothing, and end the most urgent jobs soonest
 
 // This only fails if some job is too big for every worker by itself.
 pub fn divide(tree: Tree, workers: [Worker], method: Method = :untimed) -> Division {
@@ -60,7 +61,11 @@ pub fn divide(tree: Tree, workers: [Worker], method: Method = :untimed) -> Divis
   }
 
   capacity_mib = workers.map(worker => worker.memory_mib).max() else 0
-  var groups = cut_to_fit(tree, capacity_mib)
+  var groups = if method is :alone {
+    cut_apart(tree, capacity_mib)
+  } else {
+    cut_to_fit(tree, capacity_mib)
+  }
 
   // Long batches go first, so that the short ones can even out the loads.
   if method is :untimed {
@@ -121,6 +126,38 @@ fn find_groups(groups: [Group], job_count: Size) -> List<Size> {
   }
 
   group_of_job
+}
+
+// Gives each job a group of its own.
+fn cut_apart(tree: Tree, capacity_mib: Int) -> List<Group> {
+  claim succeeds == every output in tree.outputs {
+    path_memory(output.job.source, output.job.steps) <= capacity_mib
+  }
+
+  claim if fails refusal {
+    refusal.memory_mib > capacity_mib
+      and any output in tree.outputs { refusal.describes(output.job) }
+  }
+
+  claim if succeeds {
+    result.size == tree.outputs.size and every job, group in result {
+      group.jobs == [job] and fits_alone(group, tree, capacity_mib)
+    }
+  }
+
+  path_costs = estimate.path_costs(tree)
+  var groups = List<Group>()
+  for job, output in tree.outputs {
+    cost = path_costs[output.node]
+    if cost.memory_mib > capacity_mib {
+      fail NoWorkerFits { job: output.job.name, memory_mib: cost.memory_mib }
+    }
+
+    proof group_memory.one_job_needs_its_path(tree, job)
+    groups.push(Group { jobs: [job], cost })
+  }
+
+  groups
 }
 
 // Works from the leaves to the roots, so the jobs that share the most are grouped first.

@@ -73,3 +73,9 @@ test "workers that would end a batch together are chosen by less memory, and the
   expect timed(requests, [(2000, 1), (1000, 1), (1000, 1)]).worker_of_batch == [1, 2, 0]
   expect timed(requests, [(2000, 2), (1000, 1)]).worker_of_batch == [0, 1, 0]
 }
+
+test "jobs that are placed alone follow the same rule" {
+  requests: List<Text> = ["source=a", "source=a,h264=1M", "source=a", "source=a,fps=1,due=1h"]
+  expect divide(Tree.of(jobs_of(requests)), fleet_of([(300, 1), (100, 1)]), :alone)
+    == Division { batch_of_job: [2, 1, 3, 0], worker_of_batch: [1, 0, 1, 1] }
+}

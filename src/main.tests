@@ -419,3 +419,21 @@ test "late jobs are listed in the order of the input" with scenarios {
       """)
   })
 }
+
+test "jobs give up sharing to be on time" with scenarios {
+  lines = [
+    big_worker,
+    "worker other memory=8GiB",
+    "{short_source},due=14s",
+    "job x source=a,h264=1M",
+    "job y source=a,h264=2M",
+  ]
+  with_tool(() => {
+    outcome = run_lines(lines)
+    expect outcome.exit_code == 0 and outcome.stdout.ends_with("""
+      Estimated saving: 0 steps, 0h00m00s of CPU time (0.0%)
+      All done at:      0h00m14s
+
+      """)
+  })
+}

@@ -1,6 +1,6 @@
 // The plan that's printed: batches, each of which is a tree of steps for one worker.
 import ./cost_model { fits_on_some, tree_memory }
-import ./division { Division, jobs_in }
+import ./division { Division, Method, jobs_in }
 import ./elapsed { Elapsed }
 import ./estimate
 import ./group_memory
@@ -67,7 +67,17 @@ pub fn Plan.new(requests: [Job], workers: [Worker], is_timed: Bool = false) -> P
   }
 
   whole = Tree.of(requests)
-  chosen = division.divide(whole, workers, if is_timed { :timed } else { :untimed })
+  first = by_method(requests, whole, workers, if is_timed { :timed } else { :untimed })
+  if not is_timed or first.late.is_empty() { return first }
+
+  alone = by_method(requests, whole, workers, :alone)
+  if timing.is_worse(first.late, alone.late) { alone } else { first }
+}
+
+fn by_method(requests: [Job], whole: Tree, workers: [Worker], method: Method) -> Plan {
+  proved require whole.outputs.map(output => output.job) == requests
+
+  chosen = division.divide(whole, workers, method)
   batches = build_batches(requests, workers, chosen)
   prove every at, batch in batches { tree_memory(batch.tree.nodes) <= batch.worker.memory_mib } by {
     group_memory.own_tree_needs_no_more(batch.tree, whole, jobs_in(chosen.batch_of_job, at))
@@ -75,7 +85,7 @@ pub fn Plan.new(requests: [Job], workers: [Worker], is_timed: Bool = false) -> P
 
   ends = timing.ends_of(batches)
   late = timing.find_late(requests, chosen.batch_of_job.map(batch => ends[batch]))
-  Plan { batches, ends, late, is_timed }
+  Plan { batches, ends, late, is_timed: method is not :untimed }
 }
 
 // Each batch's tree is built from the jobs themselves, so Tree's claims cover what's printed.

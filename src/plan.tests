@@ -1,4 +1,5 @@
 import ./fixtures { Request, jobs_of, workers_of }
+import ./plan_model { Model, Scene }
 
 type Memory = Int where 1 <= it <= 1500
 
@@ -35,4 +36,24 @@ test "two batches only repeat a step if they wouldn't fit together" (
       }
     }
   }
+}
+
+test "a timed plan is the first plan, if that has no late job" (scene: Scene) {
+  model = Model.of(scene)
+  first = model.first_plan()
+  if model.score(first).0 == 0 {
+    expect model.runs_of(Plan(model.jobs, model.workers, is_timed: true)) == first
+  }
+}
+
+test "a timed plan is no worse than the first plan, or than placing jobs alone" (scene: Scene) {
+  model = Model.of(scene)
+  planned = Plan(model.jobs, model.workers, is_timed: true)
+  runs = model.runs_of(planned)
+  expect model.score(runs) <= model.score(model.first_plan())
+  expect model.score(runs) <= model.score(model.placed_alone())
+
+  lateness = model.lateness(runs)
+  late = List<Size>.filled_by(model.jobs.size, job => job).filter(job => lateness[job] > 0)
+  expect planned.late.map(job => job.name) == late.map(job => "j{job}")
 }

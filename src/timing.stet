@@ -7,6 +7,7 @@ import ./jobs { Job }
 import ./plan { Batch }
 
 pub data LateJob { name: Text, due: Due, ready: Elapsed }
+  where ready.cpu_ns > elapsed.work_by(due, ready.cores)
 
 // Each worker runs its batches back to back, so a batch ends when its worker's cores have done its
 // steps and those of the worker's earlier batches.
@@ -60,4 +61,21 @@ pub fn find_late(requests: [Job], ready: [Elapsed]) -> List<LateJob> {
   }
 
   late
+}
+
+// Whether `a` has more late jobs than `b`, or as many and a greater worst lateness.
+pub fn is_worse(a: [LateJob], b: [LateJob]) -> Bool {
+  if a.size != b.size { return a.size > b.size }
+  worst_lateness(b).is_less_than(worst_lateness(a))
+}
+
+fn worst_lateness(late: [LateJob]) -> Elapsed {
+  var worst = Elapsed { cpu_ns: 0, cores: 1 }
+  for job in late {
+    cores = job.ready.cores
+    lateness = Elapsed { cpu_ns: job.ready.cpu_ns - elapsed.work_by(job.due, cores), cores }
+    if worst.is_less_than(lateness) { worst = lateness }
+  }
+
+  worst
 }

@@ -1,0 +1,107 @@
+// A slow, plain model of timed plans, from the ticket's words. It shares only the estimates of a
+// tree with the planner.
+import ./estimate { Cost }
+import ./fixtures { Request, fleet_of, jobs_of }
+import ./jobs { Job, Worker }
+import ./plan { Plan }
+import ./tree { Tree }
+
+// A batch, with its jobs and its worker given by their positions.
+pub data Run { worker: Size, jobs: List<Size> }
+
+pub data Model { jobs: List<Job>, workers: List<Worker> }
+
+// Every number of cores divides `ticks_per_ns`, so times are whole numbers of ticks.
+type FewCores = Int where 1 <= it <= 4
+const ticks_per_ns = 12
+
+// A scene multiplies these by up to 20 seconds. Most jobs take minutes, so they're often tight.
+type Due = Int where 1 <= it <= 200
+type Memory = Int where 1 <= it <= 1500
+
+pub data Scene {
+  requests: List<(Request, Due?)>,
+  others: List<(Memory, FewCores)>,
+  spare: u8,  // what the last worker has beyond the largest job's needs
+  seconds_per_due: Int where 1 <= it <= 20,
+}
+
+// The model is slow, and short jobs overlap more often, so this uses the start of each list.
+pub fn Model.of(scene: Scene) -> Model {
+  requested = jobs_of(scene.requests.first_items(14).map(((request, due)) => {
+    short = Request { ..request, spellings: request.spellings.first_items(3) }
+    short.options() + (due.map(count => ",due={count * scene.seconds_per_due}s") else "")
+  }))
+
+  least = requested.map(job => estimate.total(Tree.of([job])).memory_mib).max() else 1
+  sizes = scene.others.first_items(3).map(((memory, cores)) => (Int(memory), Int(cores)))
+  Model { jobs: requested, workers: fleet_of(sizes + [(least + scene.spare, 1)]) }
+}
+
+pub fn Model.runs_of(self, plan: Plan) -> List<Run> {
+  plan.batches.map(batch => Run {
+    worker: @workers.find(batch.worker) else panic("the worker was given"),
+    jobs: batch.tree.outputs.map(output => @jobs.find(output.job) else panic("the job was given")),
+  })
+}
+
+pub fn Model.cost_of(self, jobs: [Size]) -> Cost {
+  estimate.total(Tree.of(jobs.map(job => @jobs[job])))
+}
+
+// The tick at which each job is ready.
+pub fn Model.ready(self, runs: [Run]) -> List<Int> {
+  var clocks = List.filled(@workers.size, 0), ticks = List.filled(@jobs.size, 0)
+  for run in runs {
+    cores = @workers[run.worker].stated_cores else 1
+    clocks[run.worker] += Int(@cost_of(run.jobs).cpu_ns) * ticks_per_ns / cores
+    for job in run.jobs { ticks[job] = clocks[run.worker] }
+  }
+
+  ticks
+}
+
+// The ticks by which each job is late, which is 0 if it isn't.
+pub fn Model.lateness(self, runs: [Run]) -> List<Int> {
+  ticks = @ready(runs)
+  List.filled_by(@jobs.size, job => {
+    due = @jobs[job].due else return 0
+    max(ticks[job] - due * 1_000_000_000 * ticks_per_ns, 0)
+  })
+}
+
+// How many jobs are late, and the worst lateness.
+pub fn Model.score(self, runs: [Run]) -> (Int, Int) {
+  late = @lateness(runs).filter(ticks => ticks > 0)
+  (late.size, late.max() else 0)
+}
+
+// The batches of a plan that isn't timed, placed by the ticket's first rule.
+pub fn Model.first_plan(self) -> List<Run> {
+  @place(@runs_of(Plan(@jobs, @workers)).map(run => run.jobs))
+}
+
+pub fn Model.placed_alone(self) -> List<Run> {
+  @place(List<List<Size>>.filled_by(@jobs.size, job => [job]))
+}
+
+fn Model.place(self, batches: [List<Size>]) -> List<Run> {
+  in_order = batches.sorted_by(jobs => {
+    due = jobs.filter_map(job => @jobs[job].due).min()
+    (due is none, due else 1, -@cost_of(jobs).cpu_ns, jobs.min() else 0)
+  })
+
+  var runs = List<Run>()
+  for jobs in in_order {
+    able = List<Size>
+      .filled_by(@workers.size, at => at)
+      .filter(at => @workers[at].memory_mib >= @cost_of(jobs).memory_mib)
+    worker = able.min_by(at => {
+      (@ready(runs + [Run { worker: at, jobs }])[jobs[0]], @workers[at].memory_mib, at)
+    }) else panic("every batch fits somewhere")
+
+    runs.push(Run { worker, jobs })
+  }
+
+  runs
+}

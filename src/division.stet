@@ -12,6 +12,13 @@ part proofs/division
 // Batches are numbered from 0, in the order that they run.
 pub data Division { batch_of_job: List<Size>, worker_of_batch: List<Size> }
 
+// Whether each job has a batch, and each batch has a worker.
+pub spec fn Division.is_complete(self, job_count: Int, worker_count: Int) -> Bool {
+  @batch_of_job.size == job_count
+    and (every batch in @batch_of_job { batch < @worker_of_batch.size })
+    and every worker in @worker_of_batch { worker < worker_count }
+}
+
 // The jobs that are in a batch, in order.
 pub spec fn jobs_in(batch_of_job: [Size], batch: Int) -> [Int] {
   decreases batch_of_job.size

@@ -53,7 +53,8 @@ pub fn Lane.slack(self, from: Size, to: Size) -> Nanoseconds {
   max(@between(from, to).latest_start - @work_before(from), 0)
 }
 
-fn Lane.between(self, from: Size, to: Size) -> Span {
+// The batches in `from..to`, taken together.
+pub fn Lane.between(self, from: Size, to: Size) -> Span {
   var low = @spans.size / 2 + from, high = @spans.size / 2 + min(to, @size)
   var first = Span {}, last = Span {}
   while low < high {

@@ -105,3 +105,29 @@ fn Model.place(self, batches: [List<Size>]) -> List<Run> {
 
   runs
 }
+
+pub fn Model.repeat_a_step(self, a: Run, b: Run) -> Bool {
+  @cost_of(a.jobs + b.jobs).cpu_ns < @cost_of(a.jobs).cpu_ns + @cost_of(b.jobs).cpu_ns
+}
+
+// Joins two runs in the host's place, and leaves the guest's empty.
+pub fn joined(take runs: List<Run>, host: Size, guest: Size) -> List<Run> {
+  moved = replace(edit runs[guest].jobs, [])
+  runs[host].jobs.append(moved)
+  runs
+}
+
+// Whether that keeps within the worker's memory, makes no job late and makes no late one later.
+pub fn Model.is_harmless(self, runs: [Run], host: Size, guest: Size) -> Bool {
+  changed = joined(runs, host, guest)
+  if @cost_of(changed[host].jobs).memory_mib > @workers[runs[host].worker].memory_mib {
+    return false
+  }
+
+  before = @lateness(runs)
+  for job, ticks in @lateness(changed) {
+    if ticks > before[job] { return false }
+  }
+
+  true
+}

@@ -117,6 +117,21 @@ pub fn Tree.add(edit self, job: Job) {
   @outputs.push(Output { job, node })
 }
 
+// The nodes that lead to a node, from its root to itself.
+pub fn Tree.path_to(self, node: Size) -> List<Size> {
+  proved require node < @nodes.size
+  claim every at in result { at < @nodes.size }
+
+  var path: List<Size> = [node], at = node
+  while @nodes[at] is :apply(input, _) {
+    path.push(input)
+    at = input
+  }
+
+  path.reverse()
+  path
+}
+
 // An unknown option might change any step, even the decoding, so its job gets a root of its own.
 fn root_for(job: Job, output: Size) -> Node {
   :decode(job.source, if job.has_unknown_option() { output } else { none })

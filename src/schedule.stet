@@ -1,0 +1,105 @@
+// A timed plan that's being worked on. It says which changes are harmless: those that exceed no
+// worker's memory, make no job late and make no late one later.
+import ./bundle { Bundle }
+import ./division { Division }
+import ./elapsed { Elapsed }
+import ./estimate { Cost, Nanoseconds, add_time }
+import ./jobs { Worker }
+import ./lane { Lane, Span }
+import ./tree { Tree }
+
+// A batch's place. It stays there, empty, if the batch is joined to another.
+pub data Slot { bundle: Bundle, worker: Size, position: Size }
+
+pub type Schedule {
+  pub readonly workers: List<Worker>,
+  pub readonly slots: List<Slot>,  // in the order that each worker runs them
+  lanes: List<Lane>,
+}
+  claim @lanes.size == @workers.size and every slot in @slots { slot.worker < @workers.size }
+
+pub fn Schedule.new(workers: [Worker]) -> Schedule {
+  Schedule { workers, slots: [], lanes: List.filled(workers.size, Lane()) }
+}
+
+pub fn Schedule.of(chosen: Division, tree: Tree, workers: [Worker]) -> Schedule {
+  proved require chosen.is_complete(tree.outputs.size, workers.size)
+
+  var batches = List.filled(chosen.worker_of_batch.size, Bundle.empty())
+  for job, own in bundle.of_each_job(tree) { batches[chosen.batch_of_job[job]].absorb(own) }
+
+  var built = Schedule(workers)
+  for at, batch in take batches { built.append(chosen.worker_of_batch[at], batch) }
+  built
+}
+
+// Adds a batch after all of the worker's others.
+pub fn Schedule.append(edit self, worker: Size, take batch: Bundle) {
+  proved require worker < @workers.size
+
+  @slots.push(Slot { bundle: batch, worker, position: @lanes[worker].size })
+  @update_lane(@slots.size - 1)
+}
+
+// Whether it's harmless to join two batches in the place of `host`.
+pub fn Schedule.can_join(self, host: Slot, guest: Slot) -> Bool {
+  proved require host.worker < @workers.size and guest.worker < @workers.size
+
+  extra = host.bundle.extra_for(guest.bundle)
+  if not @has_memory(host, extra) { return false }
+
+  queue = @lanes[host.worker]
+  if guest.worker == host.worker and guest.position < host.position {
+    // Only the guest's jobs are delayed, by the batches between and the steps that they didn't
+    // need.
+    between = queue.between(guest.position + 1, host.position).work
+    wait = add_time(between, guest.bundle.extra_for(host.bundle).cpu_ns)
+    return wait <= queue.slack(guest.position, guest.position + 1)
+  }
+
+  // The guest's leaving makes up for the delay to any batches after it.
+  delayed_until = if guest.worker == host.worker { guest.position } else { queue.size }
+  if extra.cpu_ns > queue.slack(host.position, delayed_until) { return false }
+
+  end = @end_with(host, extra)
+  is_on_time(guest.bundle, end) or not @end_of(guest).is_less_than(end)
+}
+
+pub fn Schedule.join(edit self, host: Size, guest: Size) {
+  proved require host < @slots.size and guest < @slots.size
+
+  moved = replace(edit @slots[guest].bundle, Bundle.empty())
+  @slots[host].bundle.absorb(moved)
+  @update_lane(guest)
+  @update_lane(host)
+}
+
+fn Schedule.has_memory(self, host: Slot, extra: Cost) -> Bool {
+  host.bundle.cost.plus(extra).memory_mib <= @workers[host.worker].memory_mib
+}
+
+fn Schedule.end_of(self, slot: Slot) -> Elapsed { @end_with(slot, Cost {}) }
+
+// When a batch would end if it had some extra steps.
+fn Schedule.end_with(self, slot: Slot, extra: Cost) -> Elapsed {
+  own = slot.bundle.cost.plus(extra)
+  Elapsed {
+    cpu_ns: add_time(@lanes[slot.worker].work_before(slot.position), own.cpu_ns),
+    cores: @workers[slot.worker].cores(),
+  }
+}
+
+fn is_on_time(batch: Bundle, end: Elapsed) -> Bool {
+  due = batch.due else return true
+  end.cpu_ns <= elapsed.work_by(due, end.cores)
+}
+
+fn Schedule.update_lane(edit self, at: Size) {
+  slot = @slots[at]
+  var span = Span { work: slot.bundle.cost.cpu_ns }
+  if slot.bundle.due is some(due) {
+    span.latest_start = max(elapsed.work_by(due, @workers[slot.worker].cores()) - span.work, 0)
+  }
+
+  @lanes[slot.worker].set(slot.position, span)
+}

@@ -1,0 +1,22 @@
+import sim
+import ./plan_model { Model, Scene }
+
+test "a join is allowed just if the model finds it harmless" (scene: Scene) {
+  model = Model.of(scene)
+  whole = Tree.of(model.jobs)
+  var planned = Schedule.of(division.divide(whole, model.workers, :alone), whole, model.workers)
+  var runs = model.placed_alone()
+  for host in 0..runs.size {
+    for guest in 0..runs.size {
+      if host == guest or not model.repeat_a_step(runs[host], runs[guest]) { continue }
+      is_harmless = model.is_harmless(runs, host, guest)
+      expect planned.can_join(planned.slots[host], planned.slots[guest]) == is_harmless
+
+      if is_harmless and Sim.below(2) == 0 {
+        planned.join(host, guest)
+        runs = plan_model.joined(runs, host, guest)
+        expect planned.slots[host].bundle.cost == model.cost_of(runs[host].jobs)
+      }
+    }
+  }
+}

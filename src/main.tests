@@ -437,3 +437,69 @@ test "jobs give up sharing to be on time" with scenarios {
       """)
   })
 }
+
+test "a tree is cut across workers to meet a due time" with scenarios {
+  input = """
+    worker fast memory=8GiB,cores=4
+    worker slow memory=8GiB,cores=2
+    source a size=1000x1000,fps=25,seconds=1000,due=26m
+    job x source=a,denoise=3,av1=3M
+    job y source=a,denoise=3,h264=3M
+    job z source=a,denoise=3,h264=6M
+    """
+  stdout = """
+    worker fast (8,192 MiB, 4 cores)
+      batch 1: 255 MiB, 1h32m30s of CPU time, ends at 0h23m08s
+        decode a
+        denoise=3
+        av1=3000k => x
+
+    worker slow (8,192 MiB, 2 cores)
+      batch 1: 271 MiB, 0h42m30s of CPU time, ends at 0h21m15s
+        decode a
+        denoise=3
+        ├─ h264=3000k => y
+        └─ h264=6000k => z
+
+    Without sharing:  9 steps, 2h24m10s of CPU time
+    With this plan:   7 steps, 2h15m00s of CPU time
+    Estimated saving: 2 steps, 0h09m10s of CPU time (6.3%)
+    All done at:      0h23m08s
+
+    """
+  with_tool(() => {
+    expect run_command("", input: input) == CommandResult { stdout }
+  })
+}
+
+test "an urgent preview is cut from its film, whose other jobs still share" with scenarios {
+  input = """
+    worker w memory=8GiB
+    source a size=1000x1000,fps=25,seconds=1000,due=5h
+    job tv source=a,denoise=3,h265=15M
+    job archive source=a,denoise=3,av1=9M
+    job preview source=a,denoise=3,due=15m,scale=500x500,h264=1M
+    """
+  stdout = """
+    worker w (8,192 MiB, 1 core)
+      batch 1: 127 MiB, 0h14m35s of CPU time, ends at 0h14m35s
+        decode a
+        denoise=3
+        scale=500x500
+        h264=1000k => preview
+      batch 2: 386 MiB, 2h22m30s of CPU time, ends at 2h37m05s
+        decode a
+        denoise=3
+        ├─ h265=15000k => tv
+        └─ av1=9000k => archive
+
+    Without sharing:  10 steps, 2h46m15s of CPU time
+    With this plan:   8 steps, 2h37m05s of CPU time
+    Estimated saving: 2 steps, 0h09m10s of CPU time (5.5%)
+    All done at:      2h37m05s
+
+    """
+  with_tool(() => {
+    expect run_command("", input: input) == CommandResult { stdout }
+  })
+}

@@ -5,6 +5,8 @@ import ./elapsed { Elapsed }
 import ./estimate
 import ./group_memory
 import ./jobs { Job, Worker }
+import ./joining
+import ./schedule { Slot }
 import ./timing { LateJob, are_ends_of, report_of }
 import ./tree { Tree }
 
@@ -16,6 +18,7 @@ pub type Plan {
   pub readonly ends: List<Elapsed>,  // when each batch ends
   pub readonly late: List<LateJob>,  // in the order of the input
   pub readonly is_timed: Bool,       // whether it was planned by cores and due times
+  chosen: Division,
 }
   // No worker is given more at once than its memory holds.
   claim every batch in @batches { tree_memory(batch.tree.nodes) <= batch.worker.memory_mib }
@@ -71,7 +74,15 @@ pub fn Plan.new(requests: [Job], workers: [Worker], is_timed: Bool = false) -> P
   if not is_timed or first.late.is_empty() { return first }
 
   alone = by_method(requests, whole, workers, :alone)
-  if timing.is_worse(first.late, alone.late) { alone } else { first }
+  var best = if timing.is_worse(first.late, alone.late) { alone } else { first }
+
+  rejoined = joining.join_harmless(best.chosen, whole, workers)
+  if checked(requests, workers, rejoined) is some(shared)
+      and not timing.is_worse(shared.late, best.late) {
+    best = shared
+  }
+
+  best
 }
 
 fn by_method(requests: [Job], whole: Tree, workers: [Worker], method: Method) -> Plan {
@@ -83,9 +94,29 @@ fn by_method(requests: [Job], whole: Tree, workers: [Worker], method: Method) ->
     group_memory.own_tree_needs_no_more(batch.tree, whole, jobs_in(chosen.batch_of_job, at))
   }
 
+  assemble(requests, chosen, batches, method is not :untimed)
+}
+
+// Nothing is proved of what the searches propose, so this tests that it has every job and fits.
+fn checked(requests: [Job], workers: [Worker], proposed: [Slot]) -> Plan? {
+  chosen = try schedule.division_of(proposed, requests.size, workers.size)
+  batches = build_batches(requests, workers, chosen)
+  if batches.any(batch => estimate.total(batch.tree).memory_mib > batch.worker.memory_mib) {
+    return none
+  }
+
+  assemble(requests, chosen, batches, true)
+}
+
+fn assemble(
+  requests: [Job],
+  take chosen: Division,
+  take batches: List<Batch>,
+  is_timed: Bool,
+) -> Plan {
   ends = timing.ends_of(batches)
   late = timing.find_late(requests, chosen.batch_of_job.map(batch => ends[batch]))
-  Plan { batches, ends, late, is_timed: method is not :untimed }
+  Plan { batches, ends, late, is_timed, chosen }
 }
 
 // Each batch's tree is built from the jobs themselves, so Tree's claims cover what's printed.

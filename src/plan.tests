@@ -1,3 +1,4 @@
+import ./bundle
 import ./fixtures { Request, jobs_of, workers_of }
 import ./plan_model { Model, Scene }
 
@@ -56,4 +57,31 @@ test "a timed plan is no worse than the first plan, or than placing jobs alone" 
   lateness = model.lateness(runs)
   late = List<Size>.filled_by(model.jobs.size, job => job).filter(job => lateness[job] > 0)
   expect planned.late.map(job => job.name) == late.map(job => "j{job}")
+}
+
+test "two timed batches only repeat a step if joining them would do harm" (scene: Scene) {
+  model = Model.of(scene)
+  runs = model.runs_of(Plan(model.jobs, model.workers, is_timed: true))
+  for host in 0..runs.size {
+    expect not runs[host].jobs.is_empty()
+    for guest in 0..runs.size {
+      if host != guest and model.repeat_a_step(runs[host], runs[guest]) {
+        expect not model.is_harmless(runs, host, guest)
+      }
+    }
+  }
+}
+
+test "a proposal is refused if it loses a job, invents a worker or overloads one" {
+  requests = jobs_of(["source=a,h264=1M", "source=a,h264=2M"])
+  own = bundle.of_each_job(Tree.of(requests))
+  apart = own.map(one => Slot { bundle: one, worker: 0, position: 0 })
+  expect checked(requests, workers_of([451]), apart) is not none
+  expect checked(requests, workers_of([451]), apart[1..]) is none
+  expect checked(requests, [], apart) is none
+
+  var together = copy apart[0]
+  together.bundle.absorb(own[1])
+  expect checked(requests, workers_of([452]), [together]) is not none
+  expect checked(requests, workers_of([451]), [together]) is none
 }

@@ -11,6 +11,24 @@ import ./tree { Tree }
 // A batch's place. It stays there, empty, if the batch is joined to another.
 pub data Slot { bundle: Bundle, worker: Size, position: Size }
 
+pub fn Slot.is_empty(self) -> Bool { @bundle.jobs.is_empty() }
+
+// Returns the division that runs these slots in this order, unless it lacks a job or a worker.
+pub fn division_of(slots: [Slot], job_count: Size, worker_count: Size) -> Division? {
+  claim if result is some(chosen) { chosen.is_complete(job_count, worker_count) }
+
+  var found = Map<Size, Size>(), worker_of_batch = List<Size>(), batch_of_job = List<Size>()
+  for slot in slots {
+    if slot.is_empty() { continue }
+    if slot.worker >= worker_count { return none }
+    for job in slot.bundle.jobs { found[job] = worker_of_batch.size }
+    worker_of_batch.push(slot.worker)
+  }
+
+  for job in 0..job_count { batch_of_job.push(try found.get(job)) }
+  Division { batch_of_job, worker_of_batch }
+}
+
 pub type Schedule {
   pub readonly workers: List<Worker>,
   pub readonly slots: List<Slot>,  // in the order that each worker runs them

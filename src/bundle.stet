@@ -1,5 +1,6 @@
 // Some jobs that run as one batch, in a form that's quick to join with another.
 import ./due { Due }
+import ./elapsed { Elapsed }
 import ./estimate { Cost }
 import ./tree { Tree }
 
@@ -32,6 +33,10 @@ pub fn of_each_job(tree: Tree) -> List<Bundle> {
   }
 
   bundles
+}
+
+pub fn Bundle.is_late_at(self, end: Elapsed) -> Bool {
+  @due is some(due) and end.cpu_ns > elapsed.work_by(due, end.cores)
 }
 
 // The cost of the steps that `other` would add.

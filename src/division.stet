@@ -358,8 +358,9 @@ fn choose_soonest(groups: [Group], workers: [Worker]) -> List<Size> {
 
   var loads = List<Nanoseconds>.filled(workers.size, 0), chosen = List<Size>()
   for group in groups {
-    worker = soonest.choose_worker(workers, loads, group.cost) else panic("a group was cut to fit")
-    loads[worker] = estimate.add_time(loads[worker], group.cost.cpu_ns)
+    (worker, end) =
+      soonest.choose_worker(workers, loads, group.cost) else panic("a group was cut to fit")
+    loads[worker] = end.cpu_ns
     chosen.push(worker)
   }
 

@@ -3,6 +3,7 @@ import ./cost_model { fits_on_some, tree_memory }
 import ./division { Division, Method, jobs_in }
 import ./elapsed { Elapsed }
 import ./estimate
+import ./filling
 import ./group_memory
 import ./jobs { Job, Worker }
 import ./joining
@@ -73,16 +74,24 @@ pub fn Plan.new(requests: [Job], workers: [Worker], is_timed: Bool = false) -> P
   first = by_method(requests, whole, workers, if is_timed { :timed } else { :untimed })
   if not is_timed or first.late.is_empty() { return first }
 
-  alone = by_method(requests, whole, workers, :alone)
-  var best = if timing.is_worse(first.late, alone.late) { alone } else { first }
-
-  rejoined = joining.join_harmless(best.chosen, whole, workers)
-  if checked(requests, workers, rejoined) is some(shared)
-      and not timing.is_worse(shared.late, best.late) {
-    best = shared
+  refilled = filling.fill(first.chosen, whole, workers)
+  var best = first
+  if refilled is some(slots) and checked(requests, workers, slots) is some(cut) {
+    best = less_late(best, cut)
   }
 
-  best
+  if not best.late.is_empty() {
+    best = less_late(best, by_method(requests, whole, workers, :alone))
+  }
+
+  rejoined = joining.join_harmless(best.chosen, whole, workers)
+  shared = checked(requests, workers, rejoined) else return best
+  less_late(shared, best)
+}
+
+// A tie goes to `preferred`.
+fn less_late(take preferred: Plan, take other: Plan) -> Plan {
+  if timing.is_worse(preferred.late, other.late) { other } else { preferred }
 }
 
 fn by_method(requests: [Job], whole: Tree, workers: [Worker], method: Method) -> Plan {

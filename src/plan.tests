@@ -1,5 +1,5 @@
 import ./bundle
-import ./fixtures { Request, jobs_of, workers_of }
+import ./fixtures { Request, jobs_of, manifest_of, workers_of }
 import ./plan_model { Model, Scene }
 
 type Memory = Int where 1 <= it <= 1500
@@ -84,4 +84,30 @@ test "a proposal is refused if it loses a job, invents a worker or overloads one
   together.bundle.absorb(own[1])
   expect checked(requests, workers_of([452]), [together]) is not none
   expect checked(requests, workers_of([451]), [together]) is none
+}
+
+test "ten films are on time on one large worker and eight small ones" {
+  var lines = "worker large memory=32GiB\n"
+  for at in 0..8 { lines.add("worker small{at} memory=4GiB\n") }
+  for film in 0..10 {
+    lines.add("source s{film} size=4k,fps=24,seconds=7200,due=240h\n")
+    for rate in 1..=10 {
+      lines.add("job j{film}-{rate} source=s{film},denoise=3,h264={rate}M\n")
+    }
+  }
+
+  read = manifest_of(lines)
+  model = Model { jobs: read.jobs.values(), workers: read.workers.values() }
+  expect model.score(model.first_plan()).0 > 0
+  expect Plan(model.jobs, model.workers, is_timed: true).late.is_empty()
+  expect model.score(model.runs_of(Plan(model.jobs, model.workers, is_timed: true))) == (0, 0)
+}
+
+test "the searches propose plans that pass the check" (scene: Scene) {
+  Model { jobs: requests, workers } = Model.of(scene)
+  whole = Tree.of(requests)
+  chosen = division.divide(whole, workers, each(Method.timed, :alone))
+  cut = filling.fill(chosen, whole, workers) else panic("each job fits")
+  expect checked(requests, workers, cut) is not none
+  expect checked(requests, workers, joining.join_harmless(chosen, whole, workers)) is not none
 }

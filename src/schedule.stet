@@ -80,23 +80,34 @@ pub fn Schedule.can_join(self, host: Slot, guest: Slot) -> Bool {
   if extra.cpu_ns > queue.slack(host.position, delayed_until) { return false }
 
   end = @end_with(host, extra)
-  is_on_time(guest.bundle, end) or not @end_of(guest).is_less_than(end)
+  not guest.bundle.is_late_at(end) or not @end_of(guest).is_less_than(end)
 }
 
 pub fn Schedule.join(edit self, host: Size, guest: Size) {
   proved require host < @slots.size and guest < @slots.size
 
   moved = replace(edit @slots[guest].bundle, Bundle.empty())
-  @slots[host].bundle.absorb(moved)
   @update_lane(guest)
+  @add_to(host, moved)
+}
+
+pub fn Schedule.add_to(edit self, host: Size, added: Bundle) {
+  proved require host < @slots.size
+
+  @slots[host].bundle.absorb(added)
   @update_lane(host)
 }
 
-fn Schedule.has_memory(self, host: Slot, extra: Cost) -> Bool {
+// The work that can be put in or before a batch without harm to it or to those after it.
+pub fn Schedule.slack_from(self, slot: Slot) -> Nanoseconds {
+  @lanes[slot.worker].slack(slot.position, @lanes[slot.worker].size)
+}
+
+pub fn Schedule.has_memory(self, host: Slot, extra: Cost) -> Bool {
   host.bundle.cost.plus(extra).memory_mib <= @workers[host.worker].memory_mib
 }
 
-fn Schedule.end_of(self, slot: Slot) -> Elapsed { @end_with(slot, Cost {}) }
+pub fn Schedule.end_of(self, slot: Slot) -> Elapsed { @end_with(slot, Cost {}) }
 
 // When a batch would end if it had some extra steps.
 fn Schedule.end_with(self, slot: Slot, extra: Cost) -> Elapsed {
@@ -105,11 +116,6 @@ fn Schedule.end_with(self, slot: Slot, extra: Cost) -> Elapsed {
     cpu_ns: add_time(@lanes[slot.worker].work_before(slot.position), own.cpu_ns),
     cores: @workers[slot.worker].cores(),
   }
-}
-
-fn is_on_time(batch: Bundle, end: Elapsed) -> Bool {
-  due = batch.due else return true
-  end.cpu_ns <= elapsed.work_by(due, end.cores)
 }
 
 fn Schedule.update_lane(edit self, at: Size) {

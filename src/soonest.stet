@@ -3,12 +3,12 @@ import ./elapsed { Elapsed }
 import ./estimate { Cost, Nanoseconds }
 import ./jobs { Worker }
 
-// Returns the worker that can hold a batch and would end it soonest, after the work in `loads`.
-// A tie goes to less memory, and then to the earlier worker.
-pub fn choose_worker(workers: [Worker], loads: [Nanoseconds], cost: Cost) -> Size? {
+// Returns the worker that can hold a batch and would end it soonest, after the work in `loads`,
+// and that end. A tie goes to less memory, and then to the earlier worker.
+pub fn choose_worker(workers: [Worker], loads: [Nanoseconds], cost: Cost) -> (Size, Elapsed)? {
   proved require loads.size == workers.size
   claim (result is none) == every worker in workers { worker.memory_mib < cost.memory_mib }
-  claim if result is some(at) {
+  claim if result is some((at, _)) {
     at < workers.size and cost.memory_mib <= workers[at].memory_mib
   }
 
@@ -25,5 +25,5 @@ pub fn choose_worker(workers: [Worker], loads: [Nanoseconds], cost: Cost) -> Siz
     best = (at, end)
   }
 
-  best?.0
+  best
 }

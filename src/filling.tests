@@ -1,0 +1,45 @@
+// Decoding takes 9.95 s, denoising 99.5 s, H.264 199.07 s and AV1 995.3 s.
+import ./fixtures { fleet_of, jobs_of }
+
+// Returns each worker's batches in the order that they run, as in "0 1 | 2".
+fn filled(option_strings: [Text], fleet: [(Int, Int)]) -> List<Text> {
+  whole = Tree.of(jobs_of(option_strings))
+  workers = fleet_of(fleet)
+  slots = fill(division.divide(whole, workers, :timed), whole, workers) else panic("each job fits")
+  List.filled_by(workers.size, worker => {
+    own = slots.filter(slot => slot.worker == worker)
+    own.map(slot => slot.bundle.jobs.map(job => "{job}").join(" ")).join(" | ")
+  })
+}
+
+fn encodings(count: Int, others: Str) -> List<Text> {
+  List.filled_by(count, at => "source=a,h264={at + 1}M,{others}")
+}
+
+test "a batch is filled as far as its due time and its worker's memory allow" {
+  expect filled(encodings(4, "due=608s"), [(8000, 1), (8000, 1)]) == ["0 1 2", "3"]
+  expect filled(encodings(4, "due=607s"), [(8000, 1), (8000, 1)]) == ["0 1", "2 3"]
+  expect filled(encodings(4, "due=1h"), [(8000, 1), (452, 1)]) == ["2 3", "0 1"]
+}
+
+test "the jobs that share the most are cut together" {
+  requests: List<Text> = [
+    "source=a,denoise=1,h264=1M,due=10m",
+    "source=a,denoise=2,h264=1M,due=10m",
+    "source=a,denoise=1,h264=2M,due=10m",
+    "source=a,denoise=2,h264=2M,due=10m",
+  ]
+  expect filled(requests, [(8000, 1), (8000, 1)]) == ["0 2", "1 3"]
+}
+
+test "a job that's late anyway runs as soon as it makes no other late" {
+  requests: List<Text> = [
+    "source=a,av1=1M,due=1s", "source=b,h264=1M,due=5m", "source=b,av1=1M,due=1h", "source=b",
+  ]
+  expect filled(requests, [(8000, 1)]) == ["1 | 0 | 2 | 3"]
+}
+
+test "jobs that are late anyway share, but are spread over the workers that can hold them" {
+  expect filled(encodings(4, "due=1s"), [(8000, 1), (8000, 1)]) == ["0 1", "2 3"]
+  expect filled(encodings(4, "due=1s"), [(8000, 1), (100, 64)]) == ["0 1 2 3", ""]
+}

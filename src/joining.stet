@@ -1,5 +1,6 @@
 // Keeps the sharing that harms nobody.
 import ./division { Division }
+import ./estimate { Cost }
 import ./jobs { Worker }
 import ./schedule { Schedule, Slot }
 import ./tree { Tree }
@@ -26,19 +27,67 @@ pub fn join_harmless(chosen: Division, tree: Tree, workers: [Worker]) -> List<Sl
   planned.slots
 }
 
-// Tries each pair of these batches, in either one's place. Returns whether any were joined.
-fn join_within(edit planned: Schedule, family: [Size]) -> Bool {
-  var has_joined = false
-  for host in family {
-    for guest in family {
-      if host == guest or planned.slots[host].is_empty() or planned.slots[guest].is_empty() {
-        continue
-      }
+// A batch that may be moved, and the least that it would add to any other.
+data Guest { at: Size, worker: Size, least: Cost }
 
-      if planned.can_join(planned.slots[host], planned.slots[guest]) {
-        planned.join(host, guest)
-        has_joined = true
-      }
+// Tries each pair of these batches that may be joined, and returns whether any were.
+fn join_within(edit planned: Schedule, family: [Size]) -> Bool {
+  guests = guests_among(planned, family)
+  least_mib = guests.map(guest => guest.least.memory_mib).min() else return false
+
+  var has_joined = false
+  for host in guests {
+    if take_in(edit planned, host.at, guests, least_mib) { has_joined = true }
+  }
+
+  has_joined
+}
+
+// Returns the batches that aren't empty, cheapest first. Each would add at least the steps that no
+// other has, and later joins don't change that.
+fn guests_among(planned: Schedule, family: [Size]) -> List<Guest> {
+  var is_repeated = Map<Size, Bool>()
+  for at in family {
+    for node, _ in planned.slots[at].bundle.steps { is_repeated[node] = is_repeated.has(node) }
+  }
+
+  var guests = List<Guest>()
+  for at in family {
+    slot = planned.slots[at]
+    if slot.is_empty() { continue }
+    own = slot.bundle.steps.filter_map((node, cost) => {
+      if is_repeated.get(node) == true { none } else { cost }
+    })
+
+    guests.push(Guest { at, worker: slot.worker, least: estimate.sum(own) })
+  }
+
+  guests.sort_by(guest => guest.least.cpu_ns)
+  guests
+}
+
+// Tries the guests that `host` has the memory and the time for. That misses no pair, since a join
+// delays the batch whose place it takes, or the earlier of two on one worker, by all that the other
+// adds. Without this sifting, a source with thousands of jobs would take minutes.
+fn take_in(edit planned: Schedule, host: Size, guests: [Guest], least_mib: Int) -> Bool {
+  if planned.slots[host].is_empty() { return false }
+
+  worker = planned.slots[host].worker
+  var room = planned.room_in(planned.slots[host]), has_joined = false
+  for guest in guests {
+    if guest.least.cpu_ns > room.own_ns or least_mib > room.memory_mib { break }
+    if guest.least.memory_mib > room.memory_mib { continue }
+    if guest.least.cpu_ns > room.queue_ns and guest.worker != worker { continue }
+    if guest.at == host or planned.slots[guest.at].is_empty() { continue }
+
+    if planned.can_join(planned.slots[host], planned.slots[guest.at]) {
+      planned.join(host, guest.at)
+      room = planned.room_in(planned.slots[host])
+      has_joined = true
+    } else if guest.worker == worker
+        and planned.can_join(planned.slots[guest.at], planned.slots[host]) {
+      planned.join(guest.at, host)
+      return true
     }
   }
 

@@ -62,14 +62,7 @@ test "a timed plan is no worse than the first plan, or than placing jobs alone" 
 test "two timed batches only repeat a step if joining them would do harm" (scene: Scene) {
   model = Model.of(scene)
   runs = model.runs_of(Plan(model.jobs, model.workers, is_timed: true))
-  for host in 0..runs.size {
-    expect not runs[host].jobs.is_empty()
-    for guest in 0..runs.size {
-      if host != guest and model.repeat_a_step(runs[host], runs[guest]) {
-        expect not model.is_harmless(runs, host, guest)
-      }
-    }
-  }
+  expect runs.all(run => not run.jobs.is_empty()) and model.has_no_harmless_join(runs)
 }
 
 test "a proposal is refused if it loses a job, invents a worker or overloads one" {

@@ -131,3 +131,14 @@ pub fn Model.is_harmless(self, runs: [Run], host: Size, guest: Size) -> Bool {
 
   true
 }
+
+pub fn Model.has_no_harmless_join(self, runs: [Run]) -> Bool {
+  for host in 0..runs.size {
+    for guest in 0..runs.size {
+      if host == guest or not @repeat_a_step(runs[host], runs[guest]) { continue }
+      if @is_harmless(runs, host, guest) { return false }
+    }
+  }
+
+  true
+}

@@ -64,7 +64,7 @@ pub fn Schedule.can_join(self, host: Slot, guest: Slot) -> Bool {
   proved require host.worker < @workers.size and guest.worker < @workers.size
 
   extra = host.bundle.extra_for(guest.bundle)
-  if not @has_memory(host, extra) { return false }
+  if host.bundle.cost.plus(extra).memory_mib > @workers[host.worker].memory_mib { return false }
 
   queue = @lanes[host.worker]
   if guest.worker == host.worker and guest.position < host.position {
@@ -98,13 +98,22 @@ pub fn Schedule.add_to(edit self, host: Size, added: Bundle) {
   @update_lane(host)
 }
 
-// The work that can be put in or before a batch without harm to it or to those after it.
-pub fn Schedule.slack_from(self, slot: Slot) -> Nanoseconds {
-  @lanes[slot.worker].slack(slot.position, @lanes[slot.worker].size)
+// What can be added to a batch without harm.
+pub data Room {
+  memory_mib: Int,
+  own_ns: Nanoseconds,    // the work that its own jobs can wait for
+  queue_ns: Nanoseconds,  // the work that they and those of its worker's later batches can wait for
 }
 
-pub fn Schedule.has_memory(self, host: Slot, extra: Cost) -> Bool {
-  host.bundle.cost.plus(extra).memory_mib <= @workers[host.worker].memory_mib
+pub fn Schedule.room_in(self, slot: Slot) -> Room {
+  proved require slot.worker < @workers.size
+
+  queue = @lanes[slot.worker]
+  Room {
+    memory_mib: @workers[slot.worker].memory_mib - slot.bundle.cost.memory_mib,
+    own_ns: queue.slack(slot.position, slot.position + 1),
+    queue_ns: queue.slack(slot.position, queue.size),
+  }
 }
 
 pub fn Schedule.end_of(self, slot: Slot) -> Elapsed { @end_with(slot, Cost {}) }

@@ -70,19 +70,17 @@ pub fn Plan.new(requests: [Job], workers: [Worker], is_timed: Bool = false) -> P
     every batch in result.batches { workers.has(batch.worker) }
   }
 
-  whole = Tree.of(requests)
-  first = by_method(requests, whole, workers, if is_timed { :timed } else { :untimed })
+  first = by_method(requests, workers, if is_timed { :timed } else { :untimed })
   if not is_timed or first.late.is_empty() { return first }
 
+  whole = Tree.of(requests)
   refilled = filling.fill(first.chosen, whole, workers)
   var best = first
   if refilled is some(slots) and checked(requests, workers, slots) is some(cut) {
     best = less_late(best, cut)
   }
 
-  if not best.late.is_empty() {
-    best = less_late(best, by_method(requests, whole, workers, :alone))
-  }
+  if not best.late.is_empty() { best = less_late(best, by_method(requests, workers, :alone)) }
 
   rejoined = joining.join_harmless(best.chosen, whole, workers)
   shared = checked(requests, workers, rejoined) else return best
@@ -94,9 +92,8 @@ fn less_late(take preferred: Plan, take other: Plan) -> Plan {
   if timing.is_worse(preferred.late, other.late) { other } else { preferred }
 }
 
-fn by_method(requests: [Job], whole: Tree, workers: [Worker], method: Method) -> Plan {
-  proved require whole.outputs.map(output => output.job) == requests
-
+fn by_method(requests: [Job], workers: [Worker], method: Method) -> Plan {
+  whole = Tree.of(requests)
   chosen = division.divide(whole, workers, method)
   batches = build_batches(requests, workers, chosen)
   prove every at, batch in batches { tree_memory(batch.tree.nodes) <= batch.worker.memory_mib } by {

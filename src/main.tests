@@ -503,3 +503,21 @@ test "an urgent preview is cut from its film, whose other jobs still share" with
     expect run_command("", input: input) == CommandResult { stdout }
   })
 }
+
+test "the longest work and due times can be planned together" with scenarios {
+  lines = [
+    "worker one memory=8TiB",
+    "worker many memory=8TiB,cores=65536",
+    "source a size=65536x65536,fps=1000000,seconds=1000000000,due=1000000h",
+    "job x source=a,av1=1M",
+    "job y source=a,av1=2M,due=1s",
+  ]
+  with_tool(() => {
+    outcome = run_lines(lines)
+    expect outcome.exit_code == 4 and outcome.stdout.ends_with("""
+      Late: job x, due at 1000000h00m00s, ready at 7318186666h40m00s
+      Late: job y, due at 0h00m01s, ready at 7318186666h40m00s
+
+      """)
+  })
+}

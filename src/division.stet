@@ -24,6 +24,9 @@ pub spec fn jobs_in(batch_of_job: [Size], batch: Int) -> [Int] {
   decreases batch_of_job.size
   claim every job in result { 0 <= job < batch_of_job.size and batch_of_job[job] == batch }
   claim result.all_distinct(job => job)
+  claim every job, own in batch_of_job {
+    if own == batch { result.has(job) }
+  }
 
   last = batch_of_job.size - 1
   if last < 0 { return [] }

@@ -11,7 +11,8 @@ import ./tree { Node, Tree, root_of, steps_to }
 part proofs/estimate
 
 pub type Nanoseconds = i128 where it >= 0
-pub data Cost { memory_mib: Int = 0, cpu_ns: Nanoseconds = 0 }
+pub type Mebibytes = Int where it >= 0
+pub data Cost { memory_mib: Mebibytes = 0, cpu_ns: Nanoseconds = 0 }
 
 pub fn Cost.plus(self, other: Cost) -> Cost {
   Cost { memory_mib: @memory_mib + other.memory_mib, cpu_ns: @cpu_ns + other.cpu_ns }

@@ -8,16 +8,17 @@ import ./tree { Tree }
 // Joins batches that repeat a step, until every join that's left would do harm.
 pub fn join_harmless(chosen: Division, tree: Tree, workers: [Worker]) -> List<Slot> {
   proved require chosen.is_complete(tree.outputs.size, workers.size)
+  claim never panics except [estimate.cost_of, Cost.plus]
 
   var planned = Schedule.of(chosen, tree, workers)
-  positions = List<Size>.filled_by(planned.slots.size, at => at)
-  families = positions.group_by(at => planned.slots[at].bundle.root).values()
+  var families = Map<Size, List<Size>>()
+  for at, slot in planned.slots { families.get_or_insert(slot.bundle.root, []).push(at) }
 
   // A join makes other batches end sooner, which can allow joins that were refused. Each round but
   // the last gets rid of a batch.
-  for _ in 0..positions.size {
+  for _ in 0..planned.slots.size {
     var has_joined = false
-    for family in families {
+    for _, family in families {
       if join_within(edit planned, family) { has_joined = true }
     }
 
@@ -32,6 +33,10 @@ data Guest { at: Size, worker: Size, least: Cost }
 
 // Tries each pair of these batches that may be joined, and returns whether any were.
 fn join_within(edit planned: Schedule, family: [Size]) -> Bool {
+  proved require every at in family { at < planned.slots.size }
+  claim planned.slots.size == old planned.slots.size
+  claim never panics except [Cost.plus]
+
   guests = guests_among(planned, family)
   least_mib = guests.map(guest => guest.least.memory_mib).min() else return false
 
@@ -46,6 +51,9 @@ fn join_within(edit planned: Schedule, family: [Size]) -> Bool {
 // Returns the batches that aren't empty, cheapest first. Each would add at least the steps that no
 // other has, and later joins don't change that.
 fn guests_among(planned: Schedule, family: [Size]) -> List<Guest> {
+  proved require every at in family { at < planned.slots.size }
+  claim every guest in result { guest.at < planned.slots.size }
+
   var is_repeated = Map<Size, Bool>()
   for at in family {
     for node, _ in planned.slots[at].bundle.steps { is_repeated[node] = is_repeated.has(node) }
@@ -70,6 +78,11 @@ fn guests_among(planned: Schedule, family: [Size]) -> List<Guest> {
 // delays the batch whose place it takes, or the earlier of two on one worker, by all that the other
 // adds. Without this sifting, a source with thousands of jobs would take minutes.
 fn take_in(edit planned: Schedule, host: Size, guests: [Guest], least_mib: Int) -> Bool {
+  proved require host < planned.slots.size
+    and every guest in guests { guest.at < planned.slots.size }
+  claim planned.slots.size == old planned.slots.size
+  claim never panics except [Cost.plus]
+
   if planned.slots[host].is_empty() { return false }
 
   worker = planned.slots[host].worker

@@ -49,12 +49,12 @@ pub fn Lane.work_before(self, position: Size) -> Nanoseconds { @between(0, posit
 
 // The work that can go before the batches in `from..to` without making one late or a late one
 // later.
-pub fn Lane.slack(self, from: Size, to: Size) -> Nanoseconds {
+pub fn Lane.slack(self, from: Size, to: Int) -> Nanoseconds {
   max(@between(from, to).latest_start - @work_before(from), 0)
 }
 
 // The batches in `from..to`, taken together.
-pub fn Lane.between(self, from: Size, to: Size) -> Span {
+pub fn Lane.between(self, from: Size, to: Int) -> Span {
   var low = @spans.size / 2 + from, high = @spans.size / 2 + min(to, @size)
   var first = Span {}, last = Span {}
   while low < high {

@@ -173,10 +173,24 @@ fn read_worker(name: Str, text: Str) -> Worker {
   given = split_known(text, WorkerKey.all, key => key.name)
   memory = only_one(given, :memory, "memory")
   memory_mib = memory.parse_value("1MiB or more, such as 8GiB", parse_mebibytes)
+  proof each_worker_option_has_one_key(given)
   Worker { name, memory_mib, stated_cores: read_cores(given) }
 }
 
 fn read_cores(given: [Option<WorkerKey>]) -> Cores? {
+  claim if succeeds {
+    given.count(each => each.key == :cores) == if result is none { 0 } else { 1 }
+  }
+
+  claim if succeeds and result is some(cores) {
+    any option in given {
+      option.key == :cores
+        and option.value is some(text)
+        and notation.is_digits(text)
+        and value_of_digits(text, 10) == cores
+    }
+  }
+
   stated = try at_most_one(given, :cores, "cores")
   stated.parse_value("a whole number from 1 to 65536", n => Cores.of(try n.parse_digits(10)))
 }
@@ -238,6 +252,22 @@ fn read_largest(given: [Option<JobKey>]) -> FrameSize? {
 }
 
 fn read_due<K: Equal + Copy>(given: [Option<K>], key: K) -> Due? {
+  claim if succeeds {
+    given.count(each => each.key == key) == if result is none { 0 } else { 1 }
+  }
+
+  claim if succeeds {
+    (result is not none) == any option in given { option.key == key }
+  }
+
+  claim if succeeds and result is some(seconds) {
+    every option in given {
+      if option.key == key {
+        option.value is some(text) and notation.spells_time(text, seconds)
+      }
+    }
+  }
+
   due.read(try at_most_one(given, key, "due"))
 }
 

@@ -8,7 +8,7 @@ import ./group_memory
 import ./jobs { Job, Worker }
 import ./joining
 import ./schedule { Slot }
-import ./timing { LateJob, are_ends_of, report_of }
+import ./timing { LateJob, are_ends_of, is_no_worse, report_of }
 import ./tree { Tree }
 
 // A worker runs its batches one at a time.
@@ -70,6 +70,22 @@ pub fn Plan.new(requests: [Job], workers: [Worker], is_timed: Bool = false) -> P
     every batch in result.batches { workers.has(batch.worker) }
   }
 
+  // A timed plan is never worse than the first plan, or than placing every job alone.
+  claim if succeeds and is_timed {
+    if by_method(requests, workers, :timed) returns first { is_no_worse(result.late, first.late) }
+  }
+
+  claim if succeeds and is_timed {
+    if by_method(requests, workers, :alone) returns alone { is_no_worse(result.late, alone.late) }
+  }
+
+  // Sharing never costs a due time.
+  claim if succeeds and is_timed {
+    if by_method(requests, workers, :alone) returns alone {
+      result.late.is_empty() or not alone.late.is_empty()
+    }
+  }
+
   first = by_method(requests, workers, if is_timed { :timed } else { :untimed })
   if not is_timed or first.late.is_empty() { return first }
 
@@ -89,10 +105,21 @@ pub fn Plan.new(requests: [Job], workers: [Worker], is_timed: Bool = false) -> P
 
 // A tie goes to `preferred`.
 fn less_late(take preferred: Plan, take other: Plan) -> Plan {
+  claim identical(result, old preferred) or identical(result, old other)
+  claim is_no_worse(result.late, old preferred.late) and is_no_worse(result.late, old other.late)
+
   if timing.is_worse(preferred.late, other.late) { other } else { preferred }
 }
 
 fn by_method(requests: [Job], workers: [Worker], method: Method) -> Plan {
+  claim succeeds == every job in requests { fits_on_some(workers, job) }
+  claim if fails refusal {
+    any job in requests { refusal.describes(job) and not fits_on_some(workers, job) }
+  }
+
+  claim if succeeds { result.is_for(requests, workers) }
+  claim never panics except [estimate.cost_of, estimate.Cost.plus]
+
   whole = Tree.of(requests)
   chosen = division.divide(whole, workers, method)
   batches = build_batches(requests, workers, chosen)
@@ -105,6 +132,9 @@ fn by_method(requests: [Job], workers: [Worker], method: Method) -> Plan {
 
 // Nothing is proved of what the searches propose, so this tests that it has every job and fits.
 fn checked(requests: [Job], workers: [Worker], proposed: [Slot]) -> Plan? {
+  claim if result is some(plan) { plan.is_for(requests, workers) }
+  claim never panics except [estimate.cost_of, estimate.Cost.plus]
+
   chosen = try schedule.division_of(proposed, requests.size, workers.size)
   batches = build_batches(requests, workers, chosen)
   if batches.any(batch => estimate.total(batch.tree).memory_mib > batch.worker.memory_mib) {
@@ -120,6 +150,15 @@ fn assemble(
   take batches: List<Batch>,
   is_timed: Bool,
 ) -> Plan {
+  proved require chosen.batch_of_job.size == requests.size
+  proved require every batch in chosen.batch_of_job { batch < batches.size }
+  proved require every at, batch in batches {
+    tree_memory(batch.tree.nodes) <= batch.worker.memory_mib
+      and has_just(batch.tree, requests, jobs_in(chosen.batch_of_job, at))
+  }
+
+  claim identical(result.batches, old batches) and result.chosen == old chosen
+
   ends = timing.ends_of(batches)
   late = timing.find_late(requests, chosen.batch_of_job.map(batch => ends[batch]))
   Plan { batches, ends, late, is_timed, chosen }
@@ -156,6 +195,15 @@ fn build_batches(requests: [Job], workers: [Worker], chosen: Division) -> List<B
   }
 
   batches
+}
+
+// Whether the plan has each request once and nothing else, on these workers.
+spec fn Plan.is_for(self, requests: [Job], workers: [Worker]) -> Bool {
+  (every job: Job {
+    times_planned(@batches, job) == requests.count(each => each == job)
+  })
+    and (every batch in @batches { workers.has(batch.worker) })
+    and @chosen.is_complete(requests.size, workers.size)
 }
 
 // Whether a tree's jobs are the requests at these positions.

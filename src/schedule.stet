@@ -116,10 +116,16 @@ pub fn Schedule.room_in(self, slot: Slot) -> Room {
   }
 }
 
-pub fn Schedule.end_of(self, slot: Slot) -> Elapsed { @end_with(slot, Cost {}) }
+pub fn Schedule.end_of(self, slot: Slot) -> Elapsed {
+  proved require slot.worker < @workers.size
+
+  @end_with(slot, Cost {})
+}
 
 // When a batch would end if it had some extra steps.
 fn Schedule.end_with(self, slot: Slot, extra: Cost) -> Elapsed {
+  proved require slot.worker < @workers.size
+
   own = slot.bundle.cost.plus(extra)
   Elapsed {
     cpu_ns: add_time(@lanes[slot.worker].work_before(slot.position), own.cpu_ns),

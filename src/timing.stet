@@ -6,6 +6,8 @@ import ./estimate { Nanoseconds }
 import ./jobs { Job }
 import ./plan { Batch }
 
+part proofs/timing
+
 pub data LateJob { name: Text, due: Due, ready: Elapsed }
   where ready.cpu_ns > elapsed.work_by(due, ready.cores)
 
@@ -26,7 +28,10 @@ pub fn ends_of(batches: [Batch]) -> List<Elapsed> {
   claim are_ends_of(result, batches)
 
   var loads = Map<Text, Nanoseconds>(), ends = List<Elapsed>()
-  for batch in batches {
+  for done, batch in batches {
+    invariant are_ends_of(ends, batches[..done])
+    invariant every name: Text { (loads.get(name) else 0) == work_of(name, batches[..done]) }
+
     edit load = loads.get_or_insert(batch.worker.name, 0)
     load = estimate.add_time(load, estimate.total(batch.tree).cpu_ns)
     ends.push(Elapsed { cpu_ns: load, cores: batch.worker.cores() })
@@ -63,17 +68,56 @@ pub fn find_late(requests: [Job], ready: [Elapsed]) -> List<LateJob> {
   late
 }
 
+// Whether `a` has fewer late jobs than `b`, or as many and none that's later than all of `b`'s.
+pub spec fn is_no_worse(a: [LateJob], b: [LateJob]) -> Bool {
+  a.size < b.size
+    or (a.size == b.size and every x in a {
+      any y in b { is_no_later(x, y) }
+    })
+}
+
+spec fn is_no_later(a: LateJob, b: LateJob) -> Bool {
+  is_at_most(excess_ns(a), a.ready.cores, excess_ns(b), b.ready.cores)
+}
+
 // Whether `a` has more late jobs than `b`, or as many and a greater worst lateness.
 pub fn is_worse(a: [LateJob], b: [LateJob]) -> Bool {
+  claim result == not is_no_worse(a, b)
+  claim if result { is_no_worse(b, a) }
+
   if a.size != b.size { return a.size > b.size }
-  worst_lateness(b).is_less_than(worst_lateness(a))
+
+  worst_a = worst_lateness(a)
+  worst_b = worst_lateness(b)
+  proof limits_chain(a, worst_a, worst_b)
+  proof limits_chain(b, worst_b, worst_a)
+  worst_b.is_less_than(worst_a)
 }
 
 fn worst_lateness(late: [LateJob]) -> Elapsed {
+  claim every job in late { is_within(job, result) }
+  claim if late.is_empty() {
+    result.cpu_ns == 0
+  } else {
+    any job in late {
+      result.cpu_ns == excess_ns(job) and result.cores == job.ready.cores
+    }
+  }
+
   var worst = Elapsed { cpu_ns: 0, cores: 1 }
-  for job in late {
+  for done, job in late {
+    invariant every earlier in late[..done] { is_within(earlier, worst) }
+    invariant if done == 0 {
+      worst.cpu_ns == 0
+    } else {
+      any earlier in late[..done] {
+        worst.cpu_ns == excess_ns(earlier) and worst.cores == earlier.ready.cores
+      }
+    }
+
     cores = job.ready.cores
     lateness = Elapsed { cpu_ns: job.ready.cpu_ns - elapsed.work_by(job.due, cores), cores }
+    proof limits_chain(late[..done], worst, lateness)
     if worst.is_less_than(lateness) { worst = lateness }
   }
 

@@ -19,6 +19,12 @@ spec fn has_right_key(option: Option<JobKey>) -> Bool {
   }
 }
 
+proof fn each_worker_option_has_one_key(given: [Option<WorkerKey>]) {
+  require every option in given { option.key is not none }
+  claim given.size
+    == given.count(each => each.key == :memory) + given.count(each => each.key == :cores)
+}
+
 proof fn each_option_has_one_key(given: [Option<SourceKey>]) {
   require every option in given { option.key is not none }
   claim given.size

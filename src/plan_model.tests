@@ -13,7 +13,7 @@ pub data Model { jobs: List<Job>, workers: List<Worker> }
 
 // Every number of cores divides `ticks_per_ns`, so times are whole numbers of ticks.
 type FewCores = Int where 1 <= it <= 4
-const ticks_per_ns = 12
+pub const ticks_per_ns = 12
 
 // A scene multiplies these by up to 20 seconds. Most jobs take minutes, so they're often tight.
 type Due = Int where 1 <= it <= 200

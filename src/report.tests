@@ -1,5 +1,6 @@
 // Decoding the source takes 9.95 s, and encoding it 199.07 s.
 import ./fixtures { Request, SourceName, jobs_of, workers_of }
+import ./plan_model { Model, Scene }
 import ./tree { Tree }
 
 fn two_encodings(memories_mib: [Int]) -> Text {
@@ -181,4 +182,41 @@ test "each printed batch fits the worker that it's printed under" (
   }
 
   expect outputs_seen == requests.size
+}
+
+fn clock_of(seconds: Int) -> Text {
+  "{seconds / 3600}h{(seconds / 60 % 60).zero_pad(2)}m{(seconds % 60).zero_pad(2)}s"
+}
+
+test "a timed plan's text gives the ends and the late jobs of the batches that it lists" (
+  scene: Scene,
+) {
+  model = Model.of(scene)
+  if model.jobs.is_empty() { return }
+  printed = render(Plan(model.jobs, model.workers, is_timed: true), model.workers)
+  sections = printed.split_text("\n\n").list()
+
+  var runs = List<plan_model.Run>(), headings = List<Text>()
+  for worker in 0..model.workers.size {
+    for batch in sections[worker].split_text("  batch ").list()[1..] {
+      names = read_outputs(batch).map(output => output.name)
+      own = names.map(name => name[1..].to_int() else panic("jobs are named by their positions"))
+      runs.push(plan_model.Run { worker, jobs: own.map(job => Size(job)) })
+      headings.push(batch.lines()[0])
+    }
+  }
+
+  ready = model.ready(runs).map(ticks => ticks.ceil_div(plan_model.ticks_per_ns * 1_000_000_000))
+  for at, run in runs {
+    expect headings[at].ends_with(", ends at {clock_of(ready[run.jobs[0]])}")
+  }
+
+  var expected = "%)\nAll done at:      {clock_of(ready.max() else 0)}\n"
+  for job, ticks in model.lateness(runs) {
+    if ticks > 0 and model.jobs[job].due is some(due) {
+      expected.add("Late: job j{job}, due at {clock_of(due)}, ready at {clock_of(ready[job])}\n")
+    }
+  }
+
+  expect printed.ends_with(expected)
 }

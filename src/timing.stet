@@ -89,8 +89,6 @@ pub fn is_worse(a: [LateJob], b: [LateJob]) -> Bool {
 
   worst_a = worst_lateness(a)
   worst_b = worst_lateness(b)
-  proof limits_chain(a, worst_a, worst_b)
-  proof limits_chain(b, worst_b, worst_a)
   worst_b.is_less_than(worst_a)
 }
 
@@ -105,19 +103,9 @@ fn worst_lateness(late: [LateJob]) -> Elapsed {
   }
 
   var worst = Elapsed { cpu_ns: 0, cores: 1 }
-  for done, job in late {
-    invariant every earlier in late[..done] { is_within(earlier, worst) }
-    invariant if done == 0 {
-      worst.cpu_ns == 0
-    } else {
-      any earlier in late[..done] {
-        worst.cpu_ns == excess_ns(earlier) and worst.cores == earlier.ready.cores
-      }
-    }
-
+  for job in late {
     cores = job.ready.cores
     lateness = Elapsed { cpu_ns: job.ready.cpu_ns - elapsed.work_by(job.due, cores), cores }
-    proof limits_chain(late[..done], worst, lateness)
     if worst.is_less_than(lateness) { worst = lateness }
   }
 

@@ -1,3 +1,4 @@
+import ./fixtures { jobs_of, workers_of }
 import ./plan_model { Model, Run, Scene }
 
 test "joining any plan harms no job, and leaves no harmless join" (scene: Scene, picks: List<u8>) {
@@ -24,4 +25,36 @@ test "joining any plan harms no job, and leaves no harmless join" (scene: Scene,
   expect model.has_no_harmless_join(after)
   lateness = model.lateness(runs)
   for job, ticks in model.lateness(after) { expect ticks <= lateness[job] }
+}
+
+// Runs each job alone on its worker, in order, and returns each place's jobs after the joins.
+// Decoding takes 9.95 s, H.264 199.07 s and an unknown option 995.33 s.
+fn rejoined(placed: [(Size, Text)], memories_mib: [Int]) -> List<List<Size>> {
+  chosen = Division {
+    batch_of_job: List<Size>.filled_by(placed.size, job => job),
+    worker_of_batch: placed.map(job => job.0),
+  }
+
+  join_harmless(chosen, Tree.of(jobs_of(placed.map(job => job.1))), workers_of(memories_mib))
+    .map(slot => slot.bundle.jobs)
+}
+
+test "a late batch takes in an earlier one on its worker, since that makes it less late" {
+  placed: List<(Size, Text)> = [
+    (0, "source=a,h264=1M"),
+    (0, "source=b,h264=1M,due=419s"),
+    (0, "source=a,h264=2M,due=1s"),
+  ]
+  expect rejoined(placed, [1000]) == [[], [1], [2, 0]]
+}
+
+test "a join that was refused is tried again once another has made time for it" {
+  placed: List<(Size, Text)> = [
+    (0, "source=a,h264=1M"),
+    (0, "source=b,h264=1M"),
+    (0, "source=a,hdr,due=1424s"),
+    (1, "source=a,h264=2M"),
+    (2, "source=b,h264=2M"),
+  ]
+  expect rejoined(placed, [1000, 258, 1000]) == [[0, 3], [], [2], [], [4, 1]]
 }

@@ -79,3 +79,4 @@ A user may also notice these:
 - A part of a due time can be zero or over 59, as in `0h90m`. Only the total has limits.
 - A job's own `due` replaces its source's, even if it's later.
 - A worker's cores are printed like the plan's other counts, as in `1,024 cores`.
+- If cutting leaves as many jobs late as the first plan, and the worst as late, the first plan stays.

@@ -1,8 +1,8 @@
 # stepplan
 Reads video conversion jobs, finds the steps that they have in common, and divides the work among
-workers within their memory limits. It prints the plan and the estimated savings, and never opens a
-video. Options are split by glibc's `getsubopt`, so it needs Linux with glibc, and a C compiler to
-build.
+workers within their memory limits, in time for any due times. It prints the plan and the estimated
+savings, and never opens a video. Options are split by glibc's `getsubopt`, so it needs Linux with
+glibc, and a C compiler to build.
 
     stet build -o tmp/stepplan
     tmp/stepplan examples/feature.jobs
@@ -59,10 +59,10 @@ can't have a comma, though a job's or a worker's can.
 
 | Kind | Options |
 |-|-|
-| `worker` | `memory=8GiB`. `GB` and `G` are powers of 1,000 |
-| `source` | `size=SIZE`, `fps=RATE` and `seconds=N` |
+| `worker` | `memory=8GiB`. `GB` and `G` are powers of 1,000. It may have `cores=N`, from 1 to 65536, and otherwise has one |
+| `source` | `size=SIZE`, `fps=RATE` and `seconds=N`. It may have `due=TIME`, for its jobs that give none |
 | `preset` | steps |
-| `job` | `source=NAME`, and any steps and `preset=NAME`s, in the order that they should run. It may have one `largest=SIZE`, anywhere |
+| `job` | `source=NAME`, and any steps and `preset=NAME`s, in the order that they should run. It may have one `largest=SIZE` and one `due=TIME`, anywhere |
 
 | Step | Value |
 |-|-|
@@ -76,7 +76,7 @@ A number can't have a comma. So it's a mistake if a known step ends in a digit a
 on its line begins with one, as in `fps=29,97fps`. That refuses `fps=24,2pass` too. To get round it,
 declare `preset two 2pass` and write `fps=24,preset=two`, or end the step with a letter, as in
 `fps=film,2pass` or `h264=3M,2pass`. The same goes for a `largest=` that ends in a digit, so
-`largest=3840x21,60p` is refused.
+`largest=3840x21,60p` is refused, and for any `due=`, so `due=1h,30m` is too.
 
 The program can't know what an unknown option does, so it takes it to keep the picture's size. If
 one may enlarge it, give the job `largest=SIZE`, as in `pad=4k,h264=3M,largest=4k`. Each of that job's
@@ -86,8 +86,34 @@ Either way, a crop that's wider or taller than the picture so reckoned is a mist
 a step, isn't printed and can't be in a preset. It changes nothing for a job with no unknown option.
 
 The exit code is 0 for a plan, 1 if a line is wrong or a job fits on no worker, 2 for a wrong
-argument or unreadable input, and 3 if the plan couldn't be written. It's 141 if the plan's reader
-has gone, as after `| head`, and 101 if one of the checks on every run fails.
+argument or unreadable input, 3 if the plan couldn't be written, and 4 for a plan with a late job.
+It's 141 if the plan's reader has gone, as after `| head`, and 101 if the check on `getsubopt` fails
+or an estimate overflows.
+
+## Due times
+TIME is one or more of whole hours, minutes and seconds, in that order, such as `36h`, `90m` or
+`1h30m5s`, from `1s` to `1000000h`. `due` isn't a step and can't be in a preset, and jobs with
+different due times may share.
+
+Input with any `cores` or `due` gets a *timed* plan. Each worker runs its batches back to back from
+time zero. A batch lasts its CPU time divided by the worker's cores, and its outputs are all ready
+when it ends. A job is late if that's after its due time, compared exactly. The plan gives each
+worker's cores and each batch's end, rounded up to a second, and closes with lines such as:
+
+    All done at:      9h10m00s
+    Late: job web, due at 6h00m00s, ready at 9h10m00s
+
+1. The *first plan* has the batches that an untimed one would. They're taken by earliest due time,
+   then longest first, then by their first job's line, and each goes to the worker that can hold it
+   and would end it soonest. If no job is late, that's the plan.
+2. Otherwise two more are tried. One fills batches with the most urgent jobs first, as far as time
+   and memory allow, and lets the jobs that are late anyway give way to the rest. The other places
+   every job alone, by the first plan's rule. The best of the three has the fewest late jobs, and
+   then the least worst lateness.
+3. Its batches that repeat a step are then joined, wherever that keeps within the worker's memory,
+   makes no job late and makes no late one later.
+
+This is greedy, so a job can be late even though some plan would have every job on time.
 
 ## What's proved
 **Reading.** These start from one line of the input. src/notation.stet says what each option means,
@@ -97,9 +123,13 @@ apart from the code that reads it.
 - A line with a stray line break, such as a lone CR, is refused, so a comment can't hide a job.
 - A job has the source that it names, and exactly the steps that its options ask for, in order, with
   each preset's steps in its place. An option with an unknown key is kept as it was written.
-- A size, rate, strength, bitrate or length is exactly what all of its text spells, and so is a name
-  such as `pal` or `720p`. A worker's memory is what Stet's library reads, rounded down to a MiB.
-- A comma between two digits never cuts a known step's number short, or `largest`'s.
+- A size, rate, strength, bitrate, length, due time or count of cores is exactly what all of its
+  text spells, and so is a name such as `pal` or `720p`. A worker's memory is what Stet's library
+  reads, rounded down to a MiB.
+- A job is due when its `due` says, or else when its source is. `due` adds no step, and no preset
+  has it. A time isn't refused if it's well formed and in range.
+- A comma between two digits never cuts a known step's number short, or `largest`'s. No option
+  that begins with a digit follows a job's `due`.
 - No source or preset has a comma in its name.
 - No option of a source or a worker is ignored.
 - Two frame rates match if and only if their texts spell the same number.
@@ -111,6 +141,7 @@ apart from the code that reads it.
 - The input is only accepted if it was read to its end, and no line was refused.
 
 **Planning.** These start from lists of jobs and workers, and stop before the plan becomes text.
+They hold for timed plans too.
 - Each output gets exactly its job's steps, in order, from its job's source.
 - A plan has every job exactly once, no other output, and no step that no output needs.
 - Two outputs only share a step if their sources and all earlier steps agree.
@@ -121,9 +152,15 @@ apart from the code that reads it.
   doesn't. Planning always ends, and only crashes if an estimate overflows or memory runs out.
 - A batch's estimated memory and time, and its jobs' time without sharing, are those that the model
   in src/cost_model.stet gives.
+- A batch ends when its worker's cores have done its estimated work and that of the worker's earlier
+  batches. The plan lists a job as late just if that's after its due time.
+- A timed plan is never worse than the planner's first plan, or than its plan with every job alone.
+  So if that one has no late job, the result has none. That those two plans follow the rule in
+  step 1 is only tested.
 
 **Printing.** The text of a known step, by itself, is an option that asks for that step. For a
-frame rate, that takes lowest terms, which its one constructor is proved to give.
+frame rate, that takes lowest terms, which its one constructor is proved to give. An end that's
+rounded to seconds is never earlier than the true one, and is less than a second later.
 
 The proofs rely on what Stet's library claims of its own functions, some of which it doesn't prove.
 
@@ -131,6 +168,10 @@ The proofs rely on what Stet's library claims of its own functions, some of whic
 Nothing is proved of the C code, which runs in a sandbox. The program stops without a plan unless
 the pieces that `getsubopt` returns spell the option string again, are split at every comma and have
 the right keys. The proofs about reading rest on that check. Arithmetic is checked for overflow too.
+
+The searches that fill and join batches in steps 2 and 3 are only proved to end and not to crash.
+What they propose is used only if it has every job, fits in memory and is no worse than the best
+plan so far, which is otherwise kept. The proofs about timed plans rest on that check.
 
 ## What's only tested
 - Splitting the input into lines, and passing every job and worker on to the planner.
@@ -142,9 +183,15 @@ the right keys. The proofs about reading rest on that check. Arithmetic is check
 - That the plan saves anything: the proofs would allow a batch for each job. Tests check that two
   batches only repeat a step if they wouldn't fit together, and which worker gets a batch when
   several could hold it.
+- That any `cores` or `due` makes a plan timed, and that late jobs are printed once each, in the
+  input's order. Tests read the ends and the late jobs of generated plans back from their text.
+- That a timed plan is the first plan if that has no late job, and that it leaves no harmless join.
+  Tests compare generated plans with the slow model in src/plan_model.tests.
+- That filling batches brings jobs on time, and that 100,000 jobs with due times take at most ten
+  seconds of CPU time (test/timed.sh).
 - That reading and printing don't crash, and the largest source's estimates don't overflow.
 
 The division is greedy, so it may not save the most that's possible. The estimates use rough
 figures, which weren't measured on a real encoder, so nothing shows that a real worker won't run
-out of memory. To change a figure, edit both src/estimate.stet and src/cost_model.stet, and then the
-tests' hand-worked numbers.
+out of memory or run late. To change a figure, edit both src/estimate.stet and src/cost_model.stet,
+and then the tests' hand-worked numbers.

@@ -53,8 +53,8 @@ The owner has decided these:
 - There's no limit on a job's steps, since the owner's own teams write the input. Presets multiply
   them, so 45 KB of input can take 3 GB to plan, and some 200 million steps of the largest source
   would overflow the savings.
-- The speed on large fleets is good enough. 100,000 batches take about a second on 200 workers, and
-  6 seconds on 20,000.
+- The speed on large fleets is good enough. Untimed, 100,000 batches take about a second on 200
+  workers, and 6 seconds on 20,000.
 - One bad line stops the whole plan, so that nobody runs a plan that lacks an output.
 - Memory limits are kept by the figures in src/estimate.stet, which are unmeasured guesses.
 

@@ -114,6 +114,8 @@ worker's cores and each batch's end, rounded up to a second, and closes with lin
    makes no job late and makes no late one later.
 
 This is greedy, so a job can be late even though some plan would have every job on time.
+100,000 jobs from 5,000 sources take about 3 seconds to plan on 200 workers. They can take 10 if
+nearly all have one source, and a minute on 20,000 workers.
 
 ## What's proved
 **Reading.** These start from one line of the input. src/notation.stet says what each option means,

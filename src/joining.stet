@@ -40,8 +40,10 @@ fn join_within(edit planned: Schedule, family: [Size]) -> Bool {
   guests = guests_among(planned, family)
   least_mib = guests.map(guest => guest.least.memory_mib).min() else return false
 
+  // The least busy workers choose first, so that the work doesn't gather on a few.
+  hosts = guests.sorted_by(guest => planned.busy_ns(planned.slots[guest.at]))
   var has_joined = false
-  for host in guests {
+  for host in hosts {
     if take_in(edit planned, host.at, guests, least_mib) { has_joined = true }
   }
 

@@ -58,3 +58,13 @@ test "a join that was refused is tried again once another has made time for it" 
   ]
   expect rejoined(placed, [1000, 258, 1000]) == [[0, 3], [], [2], [], [4, 1]]
 }
+
+test "joins that could take either place are spread over the workers" {
+  placed: List<(Size, Text)> = [
+    (0, "source=a,h264=1M"),
+    (1, "source=a,h264=2M"),
+    (0, "source=b,h264=1M"),
+    (1, "source=b,h264=2M"),
+  ]
+  expect rejoined(placed, [1000, 1000]) == [[0, 1], [], [], [3, 2]]
+}

@@ -116,6 +116,14 @@ pub fn Schedule.room_in(self, slot: Slot) -> Room {
   }
 }
 
+// When a batch's worker ends all of its work, rounded down to a nanosecond.
+pub fn Schedule.busy_ns(self, slot: Slot) -> Nanoseconds {
+  proved require slot.worker < @workers.size
+
+  queue = @lanes[slot.worker]
+  queue.work_before(queue.size) / @workers[slot.worker].cores()
+}
+
 pub fn Schedule.end_of(self, slot: Slot) -> Elapsed {
   proved require slot.worker < @workers.size
 

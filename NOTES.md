@@ -31,9 +31,9 @@ The owner has decided these:
   job would be late, a tree is only cut if it's too big for the largest worker, even if that leaves
   smaller workers idle.
 - A plan is timed if its input has a `cores` or a `due`. Its batches are taken by earliest due time
-  (none comes last), then longest first, then by their first job's line. Each goes to the worker that
-  can hold it and would end it soonest, with ties to less memory and then the earlier line. If no
-  job is late, that's the plan.
+  (none comes last), then longest first, then by their first job's line. Each goes to the worker
+  that can hold it and would end it soonest, with ties to less memory and then the earlier line. If
+  no job is late, that's the plan.
 - If one is, batches are cut, moved and reordered. The result is never worse than that first plan,
   nor than placing each job alone by the same rule. Worse means more late jobs, or as many with a
   greater worst lateness.
@@ -79,4 +79,5 @@ A user may also notice these:
 - A part of a due time can be zero or over 59, as in `0h90m`. Only the total has limits.
 - A job's own `due` replaces its source's, even if it's later.
 - A worker's cores are printed like the plan's other counts, as in `1,024 cores`.
-- If cutting leaves as many jobs late as the first plan, and the worst as late, the first plan stays.
+- If cutting leaves as many jobs late as the first plan, and the worst as late, the first plan
+  stays.

@@ -44,6 +44,8 @@ fn join_within(edit planned: Schedule, family: [Size]) -> Bool {
   hosts = guests.sorted_by(guest => planned.busy_ns(planned.slots[guest.at]))
   var has_joined = false
   for host in hosts {
+    invariant planned.slots.size == old planned.slots.size  // This makes the proof much quicker.
+
     if take_in(edit planned, host.at, guests, least_mib) { has_joined = true }
   }
 

@@ -1,11 +1,9 @@
 # Notes
 
 ## Open questions
-- **Should a job that's late anyway give way to others?** The ticket counts late jobs before it
-  looks at the worst lateness. So today a job that can't be on time may be made much later, if that
-  brings one more job on time.
-- **Does a `due` that no job uses make a plan timed?** Today any `cores` or `due` in the input does,
-  even `cores=1`, or a `due` on a source that has no jobs.
+- **How should a frame rate be printed if no short decimal equals it?** The ticket doesn't say.
+  Today it stays a fraction, so `ntsc` is `fps=30000/1001` and `29.9701` is `fps=299701/10000`.
+  Rounding would print both as `fps=29.97`, which is another rate, against rules 1 and 4.
 
 ## Rules that must always hold
 1. My output gets exactly the steps that I asked for, in my order, from my source.
@@ -30,13 +28,13 @@ The owner has decided these:
 - Being on time is better than less work, and less work is better than finishing sooner. Unless a
   job would be late, a tree is only cut if it's too big for the largest worker, even if that leaves
   smaller workers idle.
-- A plan is timed if its input has a `cores` or a `due`. Its batches are taken by earliest due time
-  (none comes last), then longest first, then by their first job's line. Each goes to the worker
-  that can hold it and would end it soonest, with ties to less memory and then the earlier line. If
-  no job is late, that's the plan.
+- A plan is timed if its input has a `cores` or a `due`, even one that no job uses. Its batches are
+  taken by earliest due time (none comes last), then longest first, then by their first job's line.
+  Each goes to the worker that can hold it and would end it soonest, with ties to less memory and
+  then the earlier line. If no job is late, that's the plan.
 - If one is, batches are cut, moved and reordered. The result is never worse than that first plan,
   nor than placing each job alone by the same rule. Worse means more late jobs, or as many with a
-  greater worst lateness.
+  greater worst lateness. So a job that's late anyway may end much later, to bring another on time.
 - In a timed plan, two batches repeat a step only if joining them, in either one's place, would
   exceed that worker's memory, make a job late or make a late one later. Jobs with unknown options
   still run alone.
@@ -54,9 +52,14 @@ The owner has decided these:
   them, so 45 KB of input can take 3 GB to plan, and some 200 million steps of the largest source
   would overflow the savings.
 - The speed on large fleets is good enough. Untimed, 100,000 batches take about a second on 200
-  workers, and 6 seconds on 20,000.
+  workers, and 6 seconds on 20,000. Timed, 100,000 jobs can take 10 seconds if nearly all have one
+  source, and a minute on 20,000 workers.
 - One bad line stops the whole plan, so that nobody runs a plan that lacks an output.
 - Memory limits are kept by the figures in src/estimate.stet, which are unmeasured guesses.
+- An `fps` step is printed as a short decimal if one equals its rate, however that was written. A
+  short decimal has three places at most, no zeros at the end of them and no commas. A whole number
+  has no point, and a rate below one begins with `0.`.
+- An unknown option is printed as it was written, and so is an option that a message quotes.
 
 A user may also notice these:
 - A step that changes nothing, or repeats the one before it, is kept. So is a step after encoding.

@@ -33,7 +33,7 @@ branch below it, and `=>` names an output.
         ├─ scale=1280x720
         │  ├─ fps=24000/1001
         │  │  h264=3000k => web => partner
-        │  └─ fps=2997/125
+        │  └─ fps=23.976
         │     h264=3000k => legacy
         └─ h265=15000k => tv
 
@@ -51,6 +51,11 @@ branch below it, and `=>` names an output.
     Estimated saving: 10 steps, 30h26m55s of CPU time (27.1%)
 
 A worker runs its batches in turn, and all the steps of a batch at once.
+
+A frame rate is printed as a decimal if three places or fewer hold it exactly, however it was
+written. So `29.970` and `2997/100` are both `fps=29.97`, `1/20` is `fps=0.05` and `film` is
+`fps=24`. Any other rate is a fraction in lowest terms, such as `fps=30000/1001`, and is never
+rounded.
 
 ## Input
 Each line is `KIND NAME OPTIONS`, a blank, or a comment that starts with `#`. Options have commas

@@ -30,7 +30,7 @@ pub table Spelling | option: Str     | steps: Str {
   size_by_number   | "scale=640x360" | "scale=640x360"
   film             | "fps=48/2"      | "fps=24"
   ntsc             | "fps=ntsc"      | "fps=30000/1001"
-  nearly_ntsc      | "fps=29.97"     | "fps=2997/100"
+  nearly_ntsc      | "fps=29.97"     | "fps=29.97"
   preset           | "preset=small"  | "scale=640x360,fps=24"
   encode           | "avc=1M"        | "h264=1000k"
   unknown          | "preset=tuned"  | "tune=film (unknown option)"

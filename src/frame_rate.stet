@@ -7,6 +7,9 @@ part proofs/frame_rate
 // This keeps the estimates' arithmetic in range.
 const max_frames_per_second = 1_000_000
 
+// The most digits that a printed rate has after its point.
+const max_places = 3
+
 pub type FrameRate { pub readonly numerator: Positive, pub readonly denominator: Positive }
 
 pub fn FrameRate.new(frames: Positive, seconds: Positive) -> FrameRate {
@@ -73,13 +76,28 @@ proof fn lowest_terms_are_unique(a: Int, b: Int, c: Int, d: Int) {
   }
 }
 
+// A rate is printed as a short decimal if one equals it, and otherwise as a fraction.
 pub FrameRate is Shown {
   fn text(self) -> Text {
+    // The text is never rounded, so it can't be taken for another rate.
     claim rate_of(result) is some(written)
-      and written.numerator == @numerator
-      and written.denominator == @denominator
+      and written.denominator > 0
+      and written.equals(@numerator, @denominator)
 
-    if @denominator == 1 { "{@numerator}" } else { "{@numerator}/{@denominator}" }
+    if @denominator == 1 { return "{@numerator}" }
+
+    // The fewest places that hold the rate have no zero at their end.
+    for places in 1..=max_places {
+      scale = 10.pow(places)
+      if scale % @denominator == 0 {
+        after_point = @numerator % @denominator * (scale / @denominator)
+        proof point_reads_back(@numerator / @denominator, after_point, places)
+        proof parts_add_up(@numerator, @denominator, scale)
+        return "{@numerator / @denominator}.{after_point.zero_pad(places)}"
+      }
+    }
+
+    "{@numerator}/{@denominator}"
   }
 }
 

@@ -166,8 +166,10 @@ They hold for timed plans too.
   step 1 is only tested.
 
 **Printing.** The text of a known step, by itself, is an option that asks for that step. For a
-frame rate, that takes lowest terms, which its one constructor is proved to give. An end that's
-rounded to seconds is never earlier than the true one, and is less than a second later.
+frame rate, that takes lowest terms, which its one constructor is proved to give. A rate's text
+spells exactly that rate. If its denominator divides 1,000, it's a decimal with three places at most
+and no zero that could be left out, and otherwise it's the fraction. An end that's rounded to
+seconds is never earlier than the true one, and is less than a second later.
 
 The proofs rely on what Stet's library claims of its own functions, some of which it doesn't prove.
 

@@ -1,5 +1,5 @@
 // Frame rates as exact fractions. No float is used, so 29.97 can't be taken for 30000/1001.
-import ./notation { Fraction, number_of, rate_of }
+import ./notation { Fraction, is_short_decimal, number_of, rate_of }
 import ./numbers { Positive }
 
 part proofs/frame_rate
@@ -84,15 +84,23 @@ pub FrameRate is Shown {
       and written.denominator > 0
       and written.equals(@numerator, @denominator)
 
+    // In lowest terms, a rate fits in three places just if its denominator divides 1000.
+    claim if @is_reduced() and 1000 % @denominator == 0 { is_short_decimal(result) }
+    claim if 1000 % @denominator != 0 { result == "{@numerator}/{@denominator}" }
+    claim if @denominator == 1 { result == "{@numerator}" }
+
     if @denominator == 1 { return "{@numerator}" }
 
     // The fewest places that hold the rate have no zero at their end.
     for places in 1..=max_places {
+      invariant 10.power(places - 1) % @denominator != 0
+
       scale = 10.pow(places)
       if scale % @denominator == 0 {
         after_point = @numerator % @denominator * (scale / @denominator)
         proof point_reads_back(@numerator / @denominator, after_point, places)
         proof parts_add_up(@numerator, @denominator, scale)
+        proof last_place_counts(@numerator, @denominator, scale)
         return "{@numerator / @denominator}.{after_point.zero_pad(places)}"
       }
     }

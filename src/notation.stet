@@ -30,6 +30,14 @@ pub spec fn decimal_of(text: [u8]) -> Fraction? {
   Fraction { numerator: value_of_digits(whole + places, 10), denominator: 10.power(places.size) }
 }
 
+// A decimal with three places at most, and no zero that could be left out.
+pub spec fn is_short_decimal(text: [u8]) -> Bool {
+  (whole, after_point) = text.cut('.')
+  if not is_digits(whole) or (whole.size > 1 and whole[0] == '0') { return false }
+  places = after_point else return true
+  is_digits(places) and places.size <= 3 and places.last() != '0'
+}
+
 pub spec fn rate_of(text: [u8]) -> Fraction? {
   if text == "film" { return Fraction { numerator: 24, denominator: 1 } }
   if text == "pal" { return Fraction { numerator: 25, denominator: 1 } }

@@ -24,7 +24,7 @@ proof fn point_reads_back(whole: Int, after_point: Int, places: Int) {
 
   spec digits = zero_padded(after_point, places)
 
-  claim digits.size == places
+  claim digits.size == places and (digits.last() == '0') == (after_point % 10 == 0)
   claim value_of_digits(decimal(whole) + digits, 10) == whole * 10.power(places) + after_point
 }
 
@@ -35,4 +35,41 @@ proof fn parts_add_up(numerator: Positive, denominator: Positive, scale: Positiv
 
   claim after_point < scale
   claim (numerator / denominator * scale + after_point) * denominator == numerator * scale
+}
+
+// If the last place were 0, the rate would either fit in fewer places or have a factor to cancel.
+proof fn last_place_counts(numerator: Positive, denominator: Positive, scale: Positive) {
+  require scale == 10 or scale == 100 or scale == 1000
+  require scale % denominator == 0, scale / 10 % denominator != 0
+  claim if is_in_lowest_terms(numerator, denominator) {
+    numerator % denominator * (scale / denominator) % 10 != 0
+  }
+
+  if is_in_lowest_terms(numerator, denominator) {
+    factor_stays_out(numerator, denominator, scale, 2)
+    factor_stays_out(numerator, denominator, scale, 5)
+    prove scale / denominator % 10 != 0
+  }
+}
+
+// A prime that doesn't divide the multiplier is in the denominator, and so not in the numerator.
+proof fn factor_stays_out(numerator: Positive, denominator: Positive, scale: Positive, prime: Int) {
+  require prime == 2 or prime == 5, scale % 10 == 0, scale % denominator == 0
+  require numerator % prime != 0 or denominator % prime != 0
+  claim if scale / denominator % prime != 0 {
+    numerator % denominator * (scale / denominator) % prime != 0
+  }
+
+  if scale / denominator % prime != 0 {
+    prime_divides_a_factor(scale / denominator, denominator, prime)
+    prime_divides_a_factor(numerator / denominator, denominator, prime)
+    prime_divides_a_factor(numerator % denominator, scale / denominator, prime)
+  }
+}
+
+proof fn prime_divides_a_factor(a: Int, b: Int, prime: Int) {
+  require a >= 0, b >= 0, prime == 2 or prime == 5
+  claim (a * b % prime == 0) == (a % prime == 0 or b % prime == 0)
+
+  prove a * b % prime == (a % prime) * (b % prime) % prime by { cases prime == 2 }
 }

@@ -62,7 +62,6 @@ proof fn factor_stays_out(numerator: Positive, denominator: Positive, scale: Pos
 
   if scale / denominator % prime != 0 {
     prime_divides_a_factor(scale / denominator, denominator, prime)
-    prime_divides_a_factor(numerator / denominator, denominator, prime)
     prime_divides_a_factor(numerator % denominator, scale / denominator, prime)
   }
 }
@@ -70,6 +69,4 @@ proof fn factor_stays_out(numerator: Positive, denominator: Positive, scale: Pos
 proof fn prime_divides_a_factor(a: Int, b: Int, prime: Int) {
   require a >= 0, b >= 0, prime == 2 or prime == 5
   claim (a * b % prime == 0) == (a % prime == 0 or b % prime == 0)
-
-  prove a * b % prime == (a % prime) * (b % prime) % prime by { cases prime == 2 }
 }

@@ -123,10 +123,12 @@ This is greedy, so a job can be late even though some plan would have every job 
 nearly all have one source, and a minute on 20,000 workers.
 
 ## What's proved
-**Reading.** These start from one line of the input. src/notation.stet says what each option means,
-apart from the code that reads it.
-- Only a blank line or a comment is skipped. Any other line is refused, and changes nothing, or adds
-  just the one declaration that it spells, under the name that's written.
+Memory and time here are the program's estimates, and not what a real worker will use.
+
+**Reading.** These are about how a line is read, once the input has been split into lines. The
+proofs take each option's meaning from src/notation.stet, which shares no code with the reader.
+- Only a blank line or a comment is skipped. Any other line either adds just what it declares, under
+  the name that's written, or is refused and changes nothing.
 - A line with a stray line break, such as a lone CR, is refused, so a comment can't hide a job.
 - A job has the source that it names, and exactly the steps that its options ask for, in order, with
   each preset's steps in its place. An option with an unknown key is kept as it was written.
@@ -134,21 +136,21 @@ apart from the code that reads it.
   text spells, and so is a name such as `pal` or `720p`. A worker's memory is what Stet's library
   reads, rounded down to a MiB.
 - A job is due when its `due` says, or else when its source is. `due` adds no step, and no preset
-  has it. A time isn't refused if it's well formed and in range.
+  has it.
 - A comma between two digits never cuts a known step's number short, or `largest`'s. No option
   that begins with a digit follows a job's `due`.
 - No source or preset has a comma in its name.
 - No option of a source or a worker is ignored.
 - Two frame rates match if and only if their texts spell the same number.
-- A step's value isn't refused if it's well formed, in range and has no number of over 18 digits.
-- Each unknown option of a job gets the size that its `largest` spells, or none if it has none. The
-  estimates below count that size. `largest` adds no step, and no preset has it.
+- A due time or a step's value can be read if it's well formed, in range and has no number of over
+  18 digits. That the whole line is then accepted is only tested.
+- The estimates take each unknown option to put out the size in its job's `largest`, or to keep the
+  picture's size if the job has none. `largest` adds no step, and no preset has it.
 - No job crops more than its picture has, as the estimates reckon it.
 - No line changes or removes what an earlier one declared.
 - The input is only accepted if it was read to its end, and no line was refused.
 
-**Planning.** These start from lists of jobs and workers, and stop before the plan becomes text.
-They hold for timed plans too.
+**Planning.** These are about the plan before it's printed, whether it's timed or not.
 - Each output gets exactly its job's steps, in order, from its job's source.
 - A plan has every job exactly once, no other output, and no step that no output needs.
 - Two outputs only share a step if their sources and all earlier steps agree.
@@ -161,15 +163,17 @@ They hold for timed plans too.
   in src/cost_model.stet gives.
 - A batch ends when its worker's cores have done its estimated work and that of the worker's earlier
   batches. The plan lists a job as late just if that's after its due time.
-- A timed plan is never worse than the planner's first plan, or than its plan with every job alone.
-  So if that one has no late job, the result has none. That those two plans follow the rule in
-  step 1 is only tested.
+- A timed plan is never worse than the first plan, or than the plan with every job alone. Worse
+  means more late jobs, or as many with a greater worst lateness. So if either of those has no late
+  job, the result has none. If both have some, the result's late jobs may be different ones. That
+  those two plans are made as "Due times" describes is only tested.
 
-**Printing.** The text of a known step, by itself, is an option that asks for that step. For a
-frame rate, that takes lowest terms, which its one constructor is proved to give. A rate's text
-spells exactly that rate. If its denominator divides 1,000, it's a decimal with three places at most
-and no zero that could be left out, and otherwise it's the fraction. An end that's rounded to
-seconds is never earlier than the true one, and is less than a second later.
+**Printing.** These are about single values. Putting them into the plan's text is only tested.
+- A known step is written as an option that asks for that same step.
+- A frame rate is never rounded. If three places can hold it, it's a decimal with three at most and
+  no zero that could be left out. Otherwise it's a fraction.
+- Rounding a batch's end to whole seconds never makes it earlier, and adds less than a second.
+  Writing those seconds as `1h02m03s` is only tested.
 
 The proofs rely on what Stet's library claims of its own functions, some of which it doesn't prove.
 
@@ -196,11 +200,13 @@ plan so far, which is otherwise kept. The proofs about timed plans rest on that 
   input's order. Tests read the ends and the late jobs of generated plans back from their text.
 - That a timed plan is the first plan if that has no late job, and that it leaves no harmless join.
   Tests compare generated plans with the slow model in src/plan_model.tests.
-- That filling batches brings jobs on time, and that 100,000 jobs with due times take at most ten
-  seconds of CPU time (test/timed.sh).
+- That filling batches brings jobs on time.
+- That 100,000 jobs with due times take at most ten seconds of CPU time. test/timed.sh tries just
+  six inputs, and none of them asks for an output twice.
 - That reading and printing don't crash, and the largest source's estimates don't overflow.
 
 The division is greedy, so it may not save the most that's possible. The estimates use rough
 figures, which weren't measured on a real encoder, so nothing shows that a real worker won't run
-out of memory or run late. To change a figure, edit both src/estimate.stet and src/cost_model.stet,
-and then the tests' hand-worked numbers.
+out of memory or run late. They also take an unknown option to keep the frame rate. To change a
+figure, edit both src/estimate.stet and src/cost_model.stet, and then the tests' hand-worked
+numbers.

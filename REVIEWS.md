@@ -76,3 +76,99 @@ These follow the written rules, but could hurt a user.
 
 Two gaps that the owner has accepted are as NOTES.md says: 100,000 timed jobs on 20,000 workers took
 51 seconds, and 42 KB of input with a long preset took 1.7 GiB.
+
+## 2027-01-08, a second review, of commit dff55ea
+The code is the same as in the review above, so this looked elsewhere. Tried on the built program:
+- Whether equivalent jobs really share their output in timed plans. That found bug 1.
+- About 440 large timed inputs, with long jobs, mixed cores, fleets of 1 to 200 workers and branches
+  that a few jobs share. That found bug 2.
+- 6,000 random inputs of 20 to 400 jobs, against a new model of the steps, memory, ends, late jobs,
+  exit codes, placing jobs alone and harmless joins. They all agreed.
+- Changing one thing in small plans that were on time: a due time, a job, a worker or the order.
+- Every Unicode character in a comment, odd memory units, quoted and misspelled options, and UTF-16.
+  No bug.
+- Slow and non-blocking pipes, suspending the program, killing its C helper, closed input or error
+  output, and running it by a link or without its folder. It gave the whole plan, or failed and said
+  why.
+
+### Bug 1: a timed plan encodes the same output twice, for nobody's gain
+**Input.** `premiere` and `archive` ask for the same work.
+
+    worker w memory=8GiB
+    source film size=1080p,fps=24,seconds=3600
+    job premiere source=film,av1=3M,due=12h
+    job archive  source=film,av1=3000k
+    job web      source=film,h264=3M
+
+**The right answer** has `av1=3000k => premiere => archive` in batch 1 and `web` in batch 2, for
+12h08m34s of CPU time. Listing `archive` there takes no time or memory, and no job is ready any
+later. The program prints just that plan if `archive` is given `due=1000h`. SPEC.md's purpose is that
+equivalent requests don't repeat work, and README.md says that jobs with different due times may
+share. NOTES.md lets equivalent jobs be in different batches "if each batch needs their steps
+anyway", but only `archive` needs the second encoding. Its rule on joining whole batches is met, so
+that rule is too weak to catch this.
+
+**The program** runs the ten-hour encoding twice, for 22h05m46s, with exit code 0 and no warning.
+
+    batch 1: 436 MiB, 10h03m10s of CPU time, ends at 10h03m11s
+      decode film
+      av1=3000k => premiere
+    batch 2: 630 MiB, 12h02m36s of CPU time, ends at 22h05m47s
+      decode film
+      ├─ av1=3000k => archive
+      └─ h264=3000k => web
+
+It's common. Of 866 random timed inputs of 20 to 400 jobs, 327 had work that would go if each job
+were listed in the first batch to end that has its output. Untimed ones had none. With 5,000 such
+films on 200 such workers and `due=260h`, 4,200 films are encoded twice, and the plan takes 102,439
+CPU hours where 60,635 would do. It also happens, more rarely, when every job has a due time.
+
+### Bug 2: a large timed plan takes minutes even if no output is requested twice
+This may be the first review's bug, but a cure for repeated outputs alone wouldn't cover it.
+
+**Input.** This prints 100,000 different jobs of one source. Each crop is wanted both raw and encoded.
+
+    import random
+    random.seed(1)
+    for i in range(200): print(f"worker w{i} memory=256GiB,cores=64")
+    for i in range(5000): print(f"source s{i} size=1080p,fps=24,seconds=600")
+    for i in range(100000):
+        k, encoding = i // 2, ",h264=3M" * (i % 2)
+        crop = f"crop={1920 - k % 200 * 2}x{1080 - k // 200 * 2}"
+        print(f"job j{i} source=s0,{crop},denoise=3{encoding},due={random.randint(1, 28800)}s")
+
+**The right answer** is a plan in about ten seconds, as NOTES.md and README.md give for one source.
+
+**The program** took three and a half minutes, and then printed a plan with 56 late jobs.
+
+| Input | Time |
+|-|-|
+| As above | 205 s, and 209 s in another run |
+| Five bitrates of each crop: `k, encoding = i // 5, f",h264={i % 5 + 1}M"` | 41 s |
+| Twenty jobs for each source: `source=s{i // 20}` | 3 s |
+| No due times | 1 s |
+
+Jobs spread evenly over 5,000 sources only passed ten seconds if they were very long: about 4 seconds
+with 12 steps each, 9 to 11 with 22, and 13 to 15 with 32.
+
+### For the owner to decide
+README.md says that the plan is greedy, so these follow the written rules. They could hurt a user.
+
+1. **Sharing can make a job late while an idle worker could have it on time.** All three jobs share a
+   batch on `big`, and `web` is late at 45m18s. Moving just `web` to `small` would have it ready at
+   31 minutes, and the others sooner too. Rule 11 doesn't apply, since placing each job alone also
+   leaves one late.
+
+       worker small memory=8GiB
+       worker big memory=8GiB,cores=2
+       source a size=1080p,fps=24,seconds=600
+       job web source=a,denoise=3,h264=1M,due=40m
+       job tv  source=a,denoise=3,h265=1M,due=50m
+       job tv2 source=a,denoise=3,h265=1M,due=1h
+
+2. **One long job can make 95 short ones late, though fewer late jobs is meant to come first.** Take
+   one worker, a two-hour film with `av1=3M`, and 100 five-minute clips with `h264=3M`, all 1080p at
+   24 frames a second with `due=21h`. The film runs first, and 95 clips are late. With the film's due
+   time one second later, only the film is late.
+3. **Asking for less can make a job late.** Of the small plans that were on time, a few had a late job
+   once a job was removed or a due time was doubled.

@@ -1,9 +1,7 @@
 # Notes
 
 ## Open questions
-- **How should a frame rate be printed if no short decimal equals it?** The ticket doesn't say.
-  Today it stays a fraction, so `ntsc` is `fps=30000/1001` and `29.9701` is `fps=299701/10000`.
-  Rounding would print both as `fps=29.97`, which is another rate, against rules 1 and 4.
+None.
 
 ## Rules that must always hold
 1. My output gets exactly the steps that I asked for, in my order, from my source.
@@ -58,8 +56,12 @@ The owner has decided these:
 - Memory limits are kept by the figures in src/estimate.stet, which are unmeasured guesses.
 - An `fps` step is printed as a short decimal if one equals its rate, however that was written. A
   short decimal has three places at most, no zeros at the end of them and no commas. A whole number
-  has no point, and a rate below one begins with `0.`.
+  has no point, and a rate below one begins with `0.`. Any other rate is a fraction in lowest terms.
 - An unknown option is printed as it was written, and so is an option that a message quotes.
+- On several workers, planning is greedy, so a job can be late though some plan has it on time.
+- An unknown option is taken to keep the frame rate, and to keep the size unless its job has
+  `largest`.
+- The last line needs no line end, so a file that was cut short may still be planned.
 
 A user may also notice these:
 - A step that changes nothing, or repeats the one before it, is kept. So is a step after encoding.

@@ -145,6 +145,8 @@ test "damaged input gets a plan or a reason" (position: u16, new_byte: u8?) with
 
 const big_worker = "worker big memory=8GiB"
 const short_source = "source a size=360p,fps=24,seconds=60"
+const worker_w = "worker w memory=8GiB"
+const hour_film = "source film size=1080p,fps=24,seconds=3600"
 
 fn run_lines(lines: [Str]) -> CommandResult { run_command("", input: lines.join("\n") + "\n") }
 
@@ -706,5 +708,36 @@ test "a message quotes a rate as it was written" with scenarios {
   expected = "a frame rate such as 24, 29.97 or 30000/1001, up to 1000000"
   with_tool(() => {
     expect run_lines(lines) == refusal("line 3: fps=2997/100x: expected {expected}")
+  })
+}
+
+test "a job or a source can't be named like the plan's arrow" with scenarios {
+  with_tool(() => {
+    expect run_lines([
+      worker_w,
+      hour_film,
+      "job => source=film,h264=3M",
+      "job y source=film,h264=3M",
+    ]) == refusal("line 3: =>: a job's name can't be the plan's arrow")
+    expect run_lines([worker_w, "source => size=1080p,fps=24,seconds=3600"])
+      == refusal("line 2: =>: a source's name can't be the plan's arrow")
+  })
+}
+
+test "a name can have an arrow in it" with scenarios {
+  stdout = """
+    worker w (8,192 MiB)
+      batch 1: 258 MiB, 2h05m24s of CPU time
+        decode film
+        h264=3000k => 4k=>hd
+
+    Without sharing:  2 steps, 2h05m24s of CPU time
+    With this plan:   2 steps, 2h05m24s of CPU time
+    Estimated saving: 0 steps, 0h00m00s of CPU time (0.0%)
+
+    """
+  with_tool(() => {
+    expect run_lines([worker_w, hour_film, "job 4k=>hd source=film,h264=3M"])
+      == CommandResult { stdout }
   })
 }

@@ -741,3 +741,36 @@ test "a name can have an arrow in it" with scenarios {
       == CommandResult { stdout }
   })
 }
+
+// The marks that a plan is drawn with, and their parts.
+const marks: List<Text> = ["=>", "=", ">", "├─", "└─", "│", "decode", "4k"]
+
+type Mark = Int where 0 <= it < 8
+data MarkedName { first: Mark, second: Mark? }
+
+fn MarkedName.spelled(self) -> Text { marks[@first] + (@second.map(at => marks[at]) else "") }
+
+test "each arrow in a plan is followed by one output's name" (
+  source_name: MarkedName,
+  job_name: MarkedName,
+) with scenarios {
+  source = source_name.spelled()
+  job = job_name.spelled()
+  input = """
+    {worker_w}
+    source {source} size=1080p,fps=24,seconds=60
+    job {job} source={source}
+    job y source={source},h264=3M
+    """
+  with_tool(() => {
+    outcome = run_command("", input: input)
+    if outcome.exit_code != 0 {
+      expect source == "=>" or job == "=>"
+      return
+    }
+
+    words = outcome.stdout.words().list()
+    outputs = List<Size>.filled_by(words.size, at => at).filter(at => words[at] == "=>")
+    expect outputs.map(at => "{words[at + 1]}") == [job, "y"]
+  })
+}

@@ -60,7 +60,8 @@ rounded.
 ## Input
 Each line is `KIND NAME OPTIONS`, a blank, or a comment that starts with `#`. Options have commas
 between them, and no spaces. Declare a source or a preset above the jobs that use it. Its name
-can't have a comma, though a job's or a worker's can.
+can't have a comma, though a job's or a worker's can. No job or source can be named `=>`, though
+`4k=>hd` is fine.
 
 | Kind | Options |
 |-|-|
@@ -190,6 +191,7 @@ plan so far, which is otherwise kept. The proofs about timed plans rest on that 
 - Splitting the input into lines, and passing every job and worker on to the planner.
 - That a valid line is accepted as a whole, and that one is refused for a repeated `source=` or the
   like. So are the messages and the exit codes.
+- That a job or a source named `=>` is refused.
 - That `largest` is refused if it's repeated, or has a bad size in a job with no unknown option.
 - The rest of the printing, and the totals of the savings. Tests read generated plans back from
   their text, to check each output's steps and each batch's memory.

@@ -90,6 +90,11 @@ fn Manifest.add_declaration(edit self, kind: Str, name: Str, option_string: Str)
     fail Mistake { message: "{name}: a {kind}'s name can't have a comma" }
   }
 
+  // A plan prints these among its steps, where "=>" leads to an output.
+  if (kind == "source" or kind == "job") and name == "=>" {
+    fail Mistake { message: "{name}: a {kind}'s name can't be the plan's arrow" }
+  }
+
   match kind {
     "worker" => declare(edit @workers, name, read_worker(name, option_string))
     "source" => declare(edit @sources, name, read_source(name, option_string))

@@ -185,6 +185,11 @@ test "a job's or a worker's name can have a comma" {
   expect read.workers.keys() == ["a,b"] and read.jobs.keys() == ["c,d"]
 }
 
+test "a worker or a preset can be named like the plan's arrow" {
+  expect mistake_in("worker => memory=1GiB\npreset => deinterlace\njob x source=a,preset==>")
+    is none
+}
+
 test "a worker has one core, unless it states more" {
   read = manifest_of("""
     worker x memory=1GiB

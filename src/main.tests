@@ -774,3 +774,95 @@ test "each arrow in a plan is followed by one output's name" (
     expect outputs.map(at => "{words[at + 1]}") == [job, "y"]
   })
 }
+
+test "an output that an urgent job needs isn't encoded again for another" with scenarios {
+  input = """
+    worker w memory=8GiB
+    source film size=1080p,fps=24,seconds=3600
+    job premiere source=film,av1=3M,due=12h
+    job archive source=film,av1=3000k
+    job web source=film,h264=3M
+    """
+  stdout = """
+    worker w (8,192 MiB, 1 core)
+      batch 1: 436 MiB, 10h03m10s of CPU time, ends at 10h03m11s
+        decode film
+        av1=3000k => premiere => archive
+      batch 2: 258 MiB, 2h05m24s of CPU time, ends at 12h08m35s
+        decode film
+        h264=3000k => web
+
+    Without sharing:  6 steps, 22h11m44s of CPU time
+    With this plan:   4 steps, 12h08m34s of CPU time
+    Estimated saving: 2 steps, 10h03m10s of CPU time (45.2%)
+    All done at:      12h08m35s
+
+    """
+  with_tool(() => {
+    expect run_command("", input: input) == CommandResult { stdout }
+  })
+}
+
+test "an output is taken from an earlier batch that makes it on the way to another" with scenarios {
+  input = """
+    worker w memory=8GiB
+    source film size=1080p,fps=24,seconds=3600
+    job premiere source=film,denoise=3,av1=3M,due=12h
+    job master source=film,denoise=3
+    job web source=film,h264=3M
+    """
+  stdout = """
+    worker w (8,192 MiB, 1 core)
+      batch 1: 476 MiB, 11h02m53s of CPU time, ends at 11h02m54s
+        decode film
+        denoise=3 => master
+        av1=3000k => premiere
+      batch 2: 258 MiB, 2h05m24s of CPU time, ends at 13h08m18s
+        decode film
+        h264=3000k => web
+
+    Without sharing:  7 steps, 14h13m59s of CPU time
+    With this plan:   5 steps, 13h08m17s of CPU time
+    Estimated saving: 2 steps, 1h05m41s of CPU time (7.6%)
+    All done at:      13h08m18s
+
+    """
+  with_tool(() => {
+    expect run_command("", input: input) == CommandResult { stdout }
+  })
+}
+
+test "equal jobs with an unknown option each get their own output" with scenarios {
+  input = """
+    worker w memory=8GiB
+    source film size=1080p,fps=24,seconds=3600
+    job trial source=film,grain=8,h264=3M,due=1h
+    job again source=film,grain=8,h264=3M
+    """
+  stdout = """
+    worker w (8,192 MiB, 1 core)
+      batch 1: 630 MiB, 12h02m36s of CPU time, ends at 12h02m37s
+        decode film
+        grain=8 (unknown option)
+        h264=3000k => trial
+      batch 2: 630 MiB, 12h02m36s of CPU time, ends at 24h05m13s
+        decode film
+        grain=8 (unknown option)
+        h264=3000k => again
+
+    Without sharing:  6 steps, 24h05m12s of CPU time
+    With this plan:   6 steps, 24h05m12s of CPU time
+    Estimated saving: 0 steps, 0h00m00s of CPU time (0.0%)
+    All done at:      24h05m13s
+    Late: job trial, due at 1h00m00s, ready at 12h02m37s
+
+    """
+  stderr = """
+    stepplan: warning: job trial shares no steps, since grain=8 is an unknown option
+    stepplan: warning: job again shares no steps, since grain=8 is an unknown option
+
+    """
+  with_tool(() => {
+    expect run_command("", input: input) == CommandResult { exit_code: 4, stdout, stderr }
+  })
+}

@@ -65,6 +65,30 @@ test "two timed batches only repeat a step if joining them would do harm" (scene
   expect runs.all(run => not run.jobs.is_empty()) and model.has_no_harmless_join(runs)
 }
 
+type FleetSize = Int where 1 <= it <= 4
+
+test "no batch runs a step just for outputs that another makes as soon" (
+  seed: u32,
+  fleet_size: FleetSize,
+) {
+  model = Model.of_night(seed, fleet_size)
+  runs = model.runs_of(Plan(model.jobs, model.workers, is_timed: each(false, true)))
+  expect not model.has_needless_step(runs)
+}
+
+test "equal jobs never have their output made twice" (seed: u32, fleet_size: FleetSize) {
+  model = Model.of_night(seed, fleet_size)
+  runs = model.runs_of(Plan(model.jobs, model.workers, is_timed: each(false, true)))
+  expect not model.has_output_made_twice(runs)
+}
+
+test "an output is listed once, even if a later batch needs its steps anyway" {
+  requests = jobs_of(["source=a", "source=a,due=1s", "source=a,fps=24"])
+  model = Model { jobs: requests, workers: workers_of([100]) }
+  runs = model.runs_of(Plan(model.jobs, model.workers, is_timed: true))
+  expect runs.map(run => run.jobs) == [[0, 1], [2]]
+}
+
 test "a proposal is refused if it loses a job, invents a worker or overloads one" {
   requests = jobs_of(["source=a,h264=1M", "source=a,h264=2M"])
   own = bundle.of_each_job(Tree.of(requests))

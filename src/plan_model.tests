@@ -1,7 +1,8 @@
 // A slow, plain model of timed plans, from the ticket's words. It shares only the estimates of a
 // tree with the planner.
+import random
 import ./estimate { Cost }
-import ./fixtures { Request, fleet_of, jobs_of }
+import ./fixtures { Request, fleet_of, jobs_of, manifest_of }
 import ./jobs { Job, Worker }
 import ./plan { Plan }
 import ./tree { Tree }
@@ -36,6 +37,37 @@ pub fn Model.of(scene: Scene) -> Model {
   least = requested.map(job => estimate.total(Tree.of([job])).memory_mib).max() else 1
   sizes = scene.others.first_items(3).map(((memory, cores)) => (Int(memory), Int(cores)))
   Model { jobs: requested, workers: fleet_of(sizes + [(least + scene.spare, 1)]) }
+}
+
+const filters: List<Text> = ["", ",denoise=3", ",denoise=3,scale=720p"]
+const endings: List<Text> = ["", ",h264=1M", ",h264=1M", ",h264=2M", ",av1=1M", ",hdr"]
+
+// Few scenes are crowded enough to need much cutting. A night has films of different lengths, many
+// equal jobs, and due times that are spread over about as long as its work takes.
+pub fn Model.of_night(seed: u32, worker_count: Int, job_count: Int = 10) -> Model {
+  var rng = random.new(seed), lines = ""
+  film_count = 1 + rng.below(3)
+  for film in 0..film_count {
+    lines.add("source s{film} size=1080p,fps=24,seconds={10 << rng.below(5)}\n")
+  }
+
+  for job in 0..job_count {
+    steps = filters[rng.below(filters.size)] + endings[rng.below(endings.size)]
+    lines.add("job j{job} source=s{rng.below(film_count)}{steps}\n")
+  }
+
+  var requested = manifest_of(lines).jobs.values()
+  work_seconds = Int(estimate.total(Tree.of(requested)).cpu_ns / 1_000_000_000)
+  for edit job in requested {
+    if rng.below(4) > 0 { job.due = 1 + rng.below(1 + work_seconds / worker_count) }
+  }
+
+  // The first worker can hold any one job.
+  sizes = List.filled_by(worker_count, at => {
+    ((if at == 0 { 500 } else { 200 }) + rng.below(1000), 1 + rng.below(2))
+  })
+
+  Model { jobs: requested, workers: fleet_of(sizes) }
 }
 
 pub fn Model.runs_of(self, plan: Plan) -> List<Run> {
@@ -141,4 +173,32 @@ pub fn Model.has_no_harmless_join(self, runs: [Run]) -> Bool {
   }
 
   true
+}
+
+// Whether a run has all of a job's steps, so that it could list that job at no cost.
+pub fn Model.makes(self, run: Run, job: Size) -> Bool {
+  run.jobs.has(job) or @cost_of(run.jobs + [job]) == @cost_of(run.jobs)
+}
+
+// Whether some run has a step just for outputs that others, ending no later, make anyway.
+pub fn Model.has_needless_step(self, runs: [Run]) -> Bool {
+  ticks = @ready(runs)
+  runs.any(run => {
+    needed = run.jobs.filter(job => {
+      not runs.any(other => other != run and @makes(other, job) and ticks[other.jobs[0]] <= ticks[job])
+    })
+
+    @cost_of(needed) != @cost_of(run.jobs)
+  })
+}
+
+// Whether two equal jobs are in different runs, one of which has their last step just for them.
+pub fn Model.has_output_made_twice(self, runs: [Run]) -> Bool {
+  @jobs.any(job => {
+    is_equal = @jobs.map(other => other.source == job.source and other.steps == job.steps)
+    listing = runs.filter(run => run.jobs.any(at => is_equal[at]))
+    not job.has_unknown_option()
+      and listing.size > 1
+      and listing.any(run => @cost_of(run.jobs.filter(at => not is_equal[at])) != @cost_of(run.jobs))
+  })
 }

@@ -1,7 +1,9 @@
 # Notes
 
 ## Open questions
-None.
+- **May two equal jobs be listed in different batches, if each batch needs their steps anyway?** No
+  work is then done for either, so I take it that their output isn't made twice (rule 13). It only
+  happens in an untimed plan, or a first plan with no late job, and those are to stay as they are.
 
 ## Rules that must always hold
 1. My output gets exactly the steps that I asked for, in my order, from my source.
@@ -20,6 +22,8 @@ None.
 11. Sharing never costs me a due time: if the jobs would all be on time placed alone, they're all on
     time.
 12. No due time changes an output's steps, overloads a worker's memory or prevents a plan.
+13. Two jobs with the same source and steps, and no unknown option, never have their output made
+    twice.
 
 ## Other rules
 The owner has decided these:
@@ -36,6 +40,8 @@ The owner has decided these:
 - In a timed plan, two batches repeat a step only if joining them, in either one's place, would
   exceed that worker's memory, make a job late or make a late one later. Jobs with unknown options
   still run alone.
+- No batch runs a step just for outputs that another batch, ending no later, makes anyway, even as a
+  step toward something else.
 - A plan with a late job is printed in full, with exit code 4.
 - 100,000 jobs from 5,000 sources on 200 workers, with due times that force cuts, take ten seconds
   at most.
@@ -78,7 +84,6 @@ A user may also notice these:
   million frames a second, and a source at most a billion seconds.
 - A number with too many digits to hold exactly is refused, and never rounded. A rate can have 18.
 - A worker's memory is rounded down to a MiB, and a step's is rounded up.
-- Equivalent jobs can be listed in different batches, if each batch needs their steps anyway.
 - In a plan that isn't timed, the longest batch is placed first, on the least busy worker that can
   hold it.
 - A part of a due time can be zero or over 59, as in `0h90m`. Only the total has limits.

@@ -116,8 +116,10 @@ worker's cores and each batch's end, rounded up to a second, and closes with lin
    and memory allow, and lets the jobs that are late anyway give way to the rest. The other places
    every job alone, by the first plan's rule. The best of the three has the fewest late jobs, and
    then the least worst lateness.
-3. Its batches that repeat a step are then joined, wherever that keeps within the worker's memory,
-   makes no job late and makes no late one later.
+3. Each job is then listed in the first batch to end that makes its output, even as a step toward
+   another, and the steps that no job still needs are dropped. Batches that repeat a step are joined,
+   wherever that keeps within the worker's memory, makes no job late and makes no late one later.
+   Both are repeated until they save no more work.
 
 This is greedy, so a job can be late even though some plan would have every job on time.
 100,000 jobs from 5,000 sources take about 3 seconds to plan on 200 workers. They can take 10 if
@@ -202,6 +204,8 @@ plan so far, which is otherwise kept. The proofs about timed plans rest on that 
   input's order. Tests read the ends and the late jobs of generated plans back from their text.
 - That a timed plan is the first plan if that has no late job, and that it leaves no harmless join.
   Tests compare generated plans with the slow model in src/plan_model.tests.
+- That equal jobs don't have their output made twice, and that no batch runs a step just for outputs
+  that another makes as soon. Tests check generated plans against the same model.
 - That filling batches brings jobs on time.
 - That 100,000 jobs with due times take at most ten seconds of CPU time. test/timed.sh tries just
   six inputs, and none of them asks for an output twice.

@@ -1,17 +1,20 @@
 // Some jobs that run as one batch, in a form that's quick to join with another.
 import ./due { Due }
 import ./elapsed { Elapsed }
-import ./estimate { Cost }
+import ./estimate { Cost, Nanoseconds, add_time }
 import ./tree { Tree }
 
 // A job is given by its position among the whole tree's outputs, and a step by its node there.
 pub type Bundle {
-  pub readonly jobs: List<Size> = [],
+  pub readonly jobs: Map<Size, Due?> = Map(),
   pub readonly steps: Map<Size, Cost> = Map(),
   pub readonly cost: Cost = Cost {},
   pub readonly root: Size = 0,  // two bundles repeat a step just if they have the same root
-  pub due: Due? = none,         // the earliest of its jobs' due times
+  pub due: Due? = none,  // the earliest of its jobs' due times
+  saved_ns: Map<Size, Nanoseconds> = Map(),  // by each step that more than one of its jobs needs
 }
+  claim @cost.cpu_ns == @steps.values().sum(cost => cost.cpu_ns)
+  claim @cost.memory_mib == @steps.values().sum(cost => cost.memory_mib)
 
 pub fn Bundle.empty() -> Bundle { Bundle {} }
 
@@ -22,10 +25,9 @@ pub fn of_each_job(tree: Tree) -> List<Bundle> {
   costs = estimate.node_costs(tree)
   var bundles = List<Bundle>()
   for job, output in tree.outputs {
-    var bundle = Bundle { jobs: [job], due: output.job.due }
+    var bundle = Bundle { jobs: Map.of_pairs([(job, output.job.due)]), due: output.job.due }
     for node in tree.path_to(output.node) {
-      bundle.steps[node] = costs[node]
-      bundle.cost = bundle.cost.plus(costs[node])
+      bundle.add_step(node, costs[node])
       if tree.nodes[node] is :decode(_, _) { bundle.root = node }
     }
 
@@ -50,9 +52,41 @@ pub fn Bundle.extra_for(self, other: Bundle) -> Cost {
 }
 
 pub fn Bundle.absorb(edit self, other: Bundle) {
-  @cost = @cost.plus(@extra_for(other))
-  @jobs.extend(other.jobs)
+  for job, due in other.jobs { @jobs[job] = due }
   @root = other.root
-  for node, cost in other.steps { @steps[node] = cost }
+  for node, cost in other.steps { @add_step(node, cost) }
+  for node, saved in other.saved_ns { @add_saving(node, saved) }
   if other.due is some(due) { @due = min(@due else due, due) }
+}
+
+// Takes out one job, given by its own bundle, and the steps that no other job needs.
+pub fn Bundle.release(edit self, own: Bundle) {
+  for job, _ in own.jobs { _ = @jobs.swap_remove(job) }
+  for node, cost in own.steps {
+    if @saved_ns.get(node) is some(saved) and saved >= cost.cpu_ns {
+      @saved_ns[node] = saved - cost.cpu_ns
+    } else if @steps.swap_remove(node) is some(freed) {
+      @cost = Cost {
+        memory_mib: @cost.memory_mib - freed.memory_mib,
+        cpu_ns: @cost.cpu_ns - freed.cpu_ns,
+      }
+    }
+  }
+
+  // This is only slow if the most urgent job leaves, so callers release the least urgent first.
+  if own.due == @due and not @jobs.any((_, due) => due == own.due) {
+    @due = @jobs.filter_map((_, due) => due).min()
+  }
+}
+
+fn Bundle.add_step(edit self, node: Size, cost: Cost) {
+  if @steps.has(node) { return @add_saving(node, cost.cpu_ns) }
+
+  @cost = @cost.plus(cost)
+  @steps[node] = cost
+}
+
+fn Bundle.add_saving(edit self, node: Size, cpu_ns: Nanoseconds) {
+  edit saved = @saved_ns.get_or_insert(node, 0)
+  saved = add_time(saved, cpu_ns)
 }

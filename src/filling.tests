@@ -8,7 +8,7 @@ fn filled(option_strings: [Text], fleet: [(Int, Int)]) -> List<Text> {
   slots = fill(division.divide(whole, workers, :timed), whole, workers) else panic("each job fits")
   List.filled_by(workers.size, worker => {
     own = slots.filter(slot => slot.worker == worker)
-    own.map(slot => slot.bundle.jobs.map(job => "{job}").join(" ")).join(" | ")
+    own.map(slot => slot.bundle.jobs.map((job, _) => "{job}").join(" ")).join(" | ")
   })
 }
 

@@ -2,7 +2,14 @@ import ./fixtures { jobs_of, workers_of }
 import ./plan_model { Model, Run, Scene }
 
 test "joining any plan harms no job, and leaves no harmless join" (scene: Scene, picks: List<u8>) {
-  model = Model.of(scene)
+  check_joining(Model.of(scene), picks)
+}
+
+test "the same goes for a crowded night" (seed: u32, picks: [u8; 10]) {
+  check_joining(Model.of_night(seed, each(1, 3)), picks)
+}
+
+fn check_joining(model: Model, picks: [u8]) {
   whole = Tree.of(model.jobs)
 
   // The jobs run alone and in the input's order, so that an urgent one can follow any other.
@@ -19,10 +26,15 @@ test "joining any plan harms no job, and leaves no harmless join" (scene: Scene,
   }
 
   after = join_harmless(chosen, whole, model.workers)
-    .map(slot => Run { worker: slot.worker, jobs: slot.bundle.jobs })
+    .map(slot => Run { worker: slot.worker, jobs: slot.bundle.jobs.keys() })
 
   expect after.flat_map(run => run.jobs).sorted() == chosen.batch_of_job
+  running = after.filter(run => not run.jobs.is_empty())
   expect model.has_no_harmless_join(after)
+  expect not model.has_needless_step(running) and not model.has_output_made_twice(running)
+  expect running.all(
+    run => model.cost_of(run.jobs).memory_mib <= model.workers[run.worker].memory_mib
+  )
   lateness = model.lateness(runs)
   for job, ticks in model.lateness(after) { expect ticks <= lateness[job] }
 }
@@ -36,7 +48,7 @@ fn rejoined(placed: [(Size, Text)], memories_mib: [Int]) -> List<List<Size>> {
   }
 
   join_harmless(chosen, Tree.of(jobs_of(placed.map(job => job.1))), workers_of(memories_mib))
-    .map(slot => slot.bundle.jobs)
+    .map(slot => slot.bundle.jobs.keys())
 }
 
 test "a late batch takes in an earlier one on its worker, since that makes it less late" {

@@ -62,9 +62,9 @@ pub fn Model.of_night(seed: u32, worker_count: Int, job_count: Int = 10) -> Mode
     if rng.below(4) > 0 { job.due = 1 + rng.below(1 + work_seconds / worker_count) }
   }
 
-  // The first worker can hold any one job.
+  // The last worker can hold any one job.
   sizes = List.filled_by(worker_count, at => {
-    ((if at == 0 { 500 } else { 200 }) + rng.below(1000), 1 + rng.below(2))
+    ((if at == worker_count - 1 { 500 } else { 200 }) + rng.below(1000), 1 + rng.below(2))
   })
 
   Model { jobs: requested, workers: fleet_of(sizes) }
@@ -185,7 +185,9 @@ pub fn Model.has_needless_step(self, runs: [Run]) -> Bool {
   ticks = @ready(runs)
   runs.any(run => {
     needed = run.jobs.filter(job => {
-      not runs.any(other => other != run and @makes(other, job) and ticks[other.jobs[0]] <= ticks[job])
+      not runs.any(
+        other => other != run and @makes(other, job) and ticks[other.jobs[0]] <= ticks[job]
+      )
     })
 
     @cost_of(needed) != @cost_of(run.jobs)
@@ -199,6 +201,8 @@ pub fn Model.has_output_made_twice(self, runs: [Run]) -> Bool {
     listing = runs.filter(run => run.jobs.any(at => is_equal[at]))
     not job.has_unknown_option()
       and listing.size > 1
-      and listing.any(run => @cost_of(run.jobs.filter(at => not is_equal[at])) != @cost_of(run.jobs))
+      and listing.any(
+        run => @cost_of(run.jobs.filter(at => not is_equal[at])) != @cost_of(run.jobs)
+      )
   })
 }

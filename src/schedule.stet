@@ -6,9 +6,8 @@ import ./elapsed { Elapsed }
 import ./estimate { Cost, Nanoseconds, add_time }
 import ./jobs { Worker }
 import ./lane { Lane, Span }
-import ./tree { Tree }
 
-// A batch's place. It stays there, empty, if the batch is joined to another.
+// A batch's place. It stays there, empty, if the batch's jobs move to others.
 pub data Slot { bundle: Bundle, worker: Size, position: Size }
 
 pub fn Slot.is_empty(self) -> Bool { @bundle.jobs.is_empty() }
@@ -21,7 +20,7 @@ pub fn division_of(slots: [Slot], job_count: Size, worker_count: Size) -> Divisi
   for slot in slots {
     if slot.is_empty() { continue }
     if slot.worker >= worker_count { return none }
-    for job in slot.bundle.jobs { found[job] = worker_of_batch.size }
+    for job, _ in slot.bundle.jobs { found[job] = worker_of_batch.size }
     worker_of_batch.push(slot.worker)
   }
 
@@ -40,11 +39,12 @@ pub fn Schedule.new(workers: [Worker]) -> Schedule {
   Schedule { workers, slots: [], lanes: List.filled(workers.size, Lane()) }
 }
 
-pub fn Schedule.of(chosen: Division, tree: Tree, workers: [Worker]) -> Schedule {
-  proved require chosen.is_complete(tree.outputs.size, workers.size)
+// `own` has a bundle for each job.
+pub fn Schedule.of(chosen: Division, own: [Bundle], workers: [Worker]) -> Schedule {
+  proved require chosen.is_complete(own.size, workers.size)
 
   var batches = List.filled(chosen.worker_of_batch.size, Bundle.empty())
-  for job, own in bundle.of_each_job(tree) { batches[chosen.batch_of_job[job]].absorb(own) }
+  for job, one in own { batches[chosen.batch_of_job[job]].absorb(one) }
 
   var built = Schedule(workers)
   for at, batch in take batches { built.append(chosen.worker_of_batch[at], batch) }
@@ -96,6 +96,18 @@ pub fn Schedule.add_to(edit self, host: Size, added: Bundle) {
 
   @slots[host].bundle.absorb(added)
   @update_lane(host)
+}
+
+// Takes out one job, given by its own bundle.
+pub fn Schedule.take_from(edit self, host: Size, own: Bundle) {
+  proved require host < @slots.size
+
+  @slots[host].bundle.release(own)
+  @update_lane(host)
+}
+
+pub fn Schedule.work(self) -> Nanoseconds {
+  estimate.sum(@slots.map(slot => slot.bundle.cost)).cpu_ns
 }
 
 // What can be added to a batch without harm.

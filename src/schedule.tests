@@ -1,10 +1,12 @@
 import sim
 import ./plan_model { Model, Scene }
+import ./tree
 
 test "a join is allowed just if the model finds it harmless" (scene: Scene) {
   model = Model.of(scene)
-  whole = Tree.of(model.jobs)
-  var planned = Schedule.of(division.divide(whole, model.workers, :alone), whole, model.workers)
+  whole = tree.Tree.of(model.jobs)
+  chosen = division.divide(whole, model.workers, :alone)
+  var planned = Schedule.of(chosen, bundle.of_each_job(whole), model.workers)
   var runs = model.placed_alone()
   for host in 0..runs.size {
     for guest in 0..runs.size {

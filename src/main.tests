@@ -866,3 +866,68 @@ test "equal jobs with an unknown option each get their own output" with scenario
     expect run_command("", input: input) == CommandResult { exit_code: 4, stdout, stderr }
   })
 }
+
+test "a long job gives way to two short ones" with scenarios {
+  input = """
+    worker w memory=8GiB
+    source film size=1080p,fps=24,seconds=900
+    source a size=1080p,fps=24,seconds=600
+    source b size=1080p,fps=24,seconds=600
+    job long source=film,h264=3M,due=32m
+    job news source=a,h264=3M,due=33m
+    job sport source=b,h264=3M,due=45m
+    """
+  stdout = """
+    worker w (8,192 MiB, 1 core)
+      batch 1: 258 MiB, 0h20m54s of CPU time, ends at 0h20m55s
+        decode a
+        h264=3000k => news
+      batch 2: 258 MiB, 0h20m54s of CPU time, ends at 0h41m49s
+        decode b
+        h264=3000k => sport
+      batch 3: 258 MiB, 0h31m21s of CPU time, ends at 1h13m10s
+        decode film
+        h264=3000k => long
+
+    Without sharing:  6 steps, 1h13m09s of CPU time
+    With this plan:   6 steps, 1h13m09s of CPU time
+    Estimated saving: 0 steps, 0h00m00s of CPU time (0.0%)
+    All done at:      1h13m10s
+    Late: job long, due at 0h32m00s, ready at 1h13m10s
+
+    """
+  with_tool(() => {
+    expect run_command("", input: input) == CommandResult { exit_code: 4, stdout }
+  })
+}
+
+test "a long job keeps its place if giving way would only make the worst lateness greater"
+    with scenarios {
+  input = """
+    worker w memory=8GiB
+    source film size=1080p,fps=24,seconds=900
+    source a size=1080p,fps=24,seconds=600
+    source b size=1080p,fps=24,seconds=600
+    job long source=film,h264=3M,due=32m
+    job news source=a,h264=3M,due=33m
+    """
+  stdout = """
+    worker w (8,192 MiB, 1 core)
+      batch 1: 258 MiB, 0h31m21s of CPU time, ends at 0h31m22s
+        decode film
+        h264=3000k => long
+      batch 2: 258 MiB, 0h20m54s of CPU time, ends at 0h52m16s
+        decode a
+        h264=3000k => news
+
+    Without sharing:  4 steps, 0h52m15s of CPU time
+    With this plan:   4 steps, 0h52m15s of CPU time
+    Estimated saving: 0 steps, 0h00m00s of CPU time (0.0%)
+    All done at:      0h52m16s
+    Late: job news, due at 0h33m00s, ready at 0h52m16s
+
+    """
+  with_tool(() => {
+    expect run_command("", input: input) == CommandResult { exit_code: 4, stdout }
+  })
+}

@@ -120,6 +120,32 @@ test "ten films are on time on one large worker and eight small ones" {
   expect model.score(model.runs_of(Plan(model.jobs, model.workers, is_timed: true))) == (0, 0)
 }
 
+// Each worker comes with a two-hour film in AV1 and 100 five-minute clips in H.264.
+fn late_among_films_and_clips(worker_count: Int) -> List<Text> {
+  var lines = ""
+  for at in 0..worker_count {
+    lines.add("worker w{at} memory=8GiB\n")
+    lines.add("source film{at} size=1080p,fps=24,seconds=7200\n")
+    lines.add("job film{at} source=film{at},av1=3M,due=21h\n")
+  }
+
+  for at in 0..100 * worker_count {
+    lines.add("source clip{at} size=1080p,fps=24,seconds=300\n")
+    lines.add("job clip{at} source=clip{at},h264=3M,due=21h\n")
+  }
+
+  read = manifest_of(lines)
+  Plan(read.jobs.values(), read.workers.values(), is_timed: true).late.map(job => job.name)
+}
+
+test "a film is late, and not the clips that it would hold up" {
+  expect late_among_films_and_clips(1) == ["film0"]
+}
+
+test "on ten workers, only films are late" {
+  expect late_among_films_and_clips(10).count(name => not name.starts_with("film")) == 0
+}
+
 test "the searches propose plans that pass the check" (scene: Scene) {
   Model { jobs: requests, workers } = Model.of(scene)
   whole = Tree.of(requests)

@@ -59,6 +59,18 @@ test "a timed plan is no worse than the first plan, or than placing jobs alone" 
   expect planned.late.map(job => job.name) == late.map(job => "j{job}")
 }
 
+test "on one worker, no order of the jobs, each run alone, has fewer late" (seed: u32) {
+  var model = Model.of_night(seed, 1)
+
+  // Sharing would often make up for a bad order, so this also tries jobs that can't share.
+  if each(false, true) {
+    for edit job in model.jobs { job.source.name = job.name }
+  }
+
+  runs = model.runs_of(Plan(model.jobs, model.workers, is_timed: true))
+  expect model.score(runs).0 <= model.fewest_late_in_any_order()
+}
+
 test "two timed batches only repeat a step if joining them would do harm" (scene: Scene) {
   model = Model.of(scene)
   runs = model.runs_of(Plan(model.jobs, model.workers, is_timed: true))

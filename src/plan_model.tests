@@ -58,8 +58,9 @@ pub fn Model.of_night(seed: u32, worker_count: Int, job_count: Int = 10) -> Mode
 
   var requested = manifest_of(lines).jobs.values()
   work_seconds = Int(estimate.total(Tree.of(requested)).cpu_ns / 1_000_000_000)
+  dues = List.filled_by(1 << rng.below(5), _ => 1 + rng.below(1 + work_seconds / worker_count))
   for edit job in requested {
-    if rng.below(4) > 0 { job.due = 1 + rng.below(1 + work_seconds / worker_count) }
+    if rng.below(4) > 0 { job.due = dues[rng.below(dues.size)] }
   }
 
   // The last worker can hold any one job.
@@ -136,6 +137,26 @@ fn Model.place(self, batches: [List<Size>]) -> List<Run> {
   }
 
   runs
+}
+
+// The fewest jobs that are late in any order on the first worker, if each runs alone. For each set
+// of jobs that could run first, this tries each as the last of them.
+pub fn Model.fewest_late_in_any_order(self) -> Int {
+  cores = @workers[0].stated_cores else 1
+  times = @jobs.map(job => estimate.total(Tree.of([job])).cpu_ns)
+  var fewest: List<Int> = [0]
+  for set in 1..(1 << @jobs.size) {
+    members = List<Size>.filled_by(@jobs.size, job => job).filter(job => (set >> job) % 2 == 1)
+    end = members.sum(job => times[job])
+    counts = members.map(last => {
+      is_late = @jobs[last].due is some(due) and end > due * 1_000_000_000 * cores
+      fewest[set - (1 << last)] + if is_late { 1 } else { 0 }
+    })
+
+    fewest.push(counts.min() else panic("the set has a job"))
+  }
+
+  fewest[fewest.size - 1]
 }
 
 pub fn Model.repeat_a_step(self, a: Run, b: Run) -> Bool {

@@ -24,6 +24,8 @@
 12. No due time changes an output's steps, overloads a worker's memory or prevents a plan.
 13. Two jobs with the same source and steps, and no unknown option, never have their output made
     twice.
+14. With one worker, no order of my jobs, each run alone, would leave fewer of them late.
+15. A timed plan is never worse than the first plan, or than placing each job alone.
 
 ## Other rules
 The owner has decided these:
@@ -34,9 +36,11 @@ The owner has decided these:
   taken by earliest due time (none comes last), then longest first, then by their first job's line.
   Each goes to the worker that can hold it and would end it soonest, with ties to less memory and
   then the earlier line. If no job is late, that's the plan.
-- If one is, batches are cut, moved and reordered. The result is never worse than that first plan,
-  nor than placing each job alone by the same rule. Worse means more late jobs, or as many with a
-  greater worst lateness. So a job that's late anyway may end much later, to bring another on time.
+- If one is, batches are cut, moved and reordered. Rule 15 places each job alone by the same rule.
+  Worse means more late jobs, or as many with a greater worst lateness. So a job that's late anyway
+  may end much later, to bring another on time.
+- A long job gives way to shorter ones if that leaves fewer late. On several workers, that's a best
+  effort.
 - In a timed plan, two batches repeat a step only if joining them, in either one's place, would
   exceed that worker's memory, make a job late or make a late one later. Jobs with unknown options
   still run alone.

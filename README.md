@@ -120,8 +120,11 @@ worker's cores and each batch's end, rounded up to a second, and closes with lin
    another, and the steps that no job still needs are dropped. Batches that repeat a step are joined,
    wherever that keeps within the worker's memory, makes no job late and makes no late one later.
    Both are repeated until they save no more work.
+4. If a job is still late, the batches are filled again, but when there's no time for a job, the
+   longest so far gives way. If that's better, it goes through step 3 and is the plan.
 
-This is greedy, so a job can be late even though some plan would have every job on time.
+With one worker, no order of the jobs, each run alone, would leave fewer of them late. On several,
+planning is greedy, so a job can be late even though some plan would have every job on time.
 100,000 jobs from 5,000 sources take about 3 seconds to plan on 200 workers. They can take 10 if
 nearly all have one source, and a minute on 20,000 workers.
 
@@ -185,7 +188,7 @@ Nothing is proved of the C code, which runs in a sandbox. The program stops with
 the pieces that `getsubopt` returns spell the option string again, are split at every comma and have
 the right keys. The proofs about reading rest on that check. Arithmetic is checked for overflow too.
 
-The searches that fill and join batches in steps 2 and 3 are only proved to end and not to crash.
+The searches that fill, relist and join batches in steps 2 to 4 are only proved to end and not to crash.
 What they propose is used only if it has every job, fits in memory and is no worse than the best
 plan so far, which is otherwise kept. The proofs about timed plans rest on that check.
 
@@ -206,7 +209,8 @@ plan so far, which is otherwise kept. The proofs about timed plans rest on that 
   Tests compare generated plans with the slow model in src/plan_model.tests.
 - That equal jobs don't have their output made twice, and that no batch runs a step just for outputs
   that another makes as soon. Tests check generated plans against the same model.
-- That filling batches brings jobs on time.
+- That filling batches brings jobs on time, and that long jobs give way. Tests compare generated
+  plans for one worker with every order of their ten jobs.
 - That 100,000 jobs with due times take at most ten seconds of CPU time. test/timed.sh tries just
   six inputs, and none of them asks for an output twice.
 - That reading and printing don't crash, and the largest source's estimates don't overflow.

@@ -9,20 +9,21 @@ import ./schedule { Schedule, Slot }
 import ./soonest
 import ./tree { Tree }
 
+// Which job is late, if there's no time for the next one.
+pub type Loser =
+  | next     // that job
+  | longest  // the longest so far, by its time alone
+
 // Returns none if a job fits on no worker.
-pub fn fill(first: Division, tree: Tree, workers: [Worker]) -> List<Slot>? {
+pub fn fill(first: Division, tree: Tree, workers: [Worker], loser: Loser) -> List<Slot>? {
   proved require first.is_complete(tree.outputs.size, workers.size)
 
+  var dated = in_order(first, tree)
+  undated = dated.split_off(dated.partition_point(job => job.due is not none))
+
   var loads = List<Nanoseconds>.filled(workers.size, 0)
-  var on_time = Filler(workers), missed = List<Bundle>(), undated = List<Bundle>()
-  for job in take in_order(first, tree) {
-    if job.due is none {
-      undated.push(job)
-    } else if not on_time.share(job, edit loads) {
-      (worker, end) = try soonest.choose_worker(workers, loads, job.cost)
-      if job.is_late_at(end) { missed.push(job) } else { on_time.start(job, worker, edit loads) }
-    }
-  }
+  var on_time = Filler(workers)
+  var missed = fill_on_time(edit on_time, dated, edit loads, loser).map(at => dated[at])
 
   // The jobs that are late anyway share too, unless that piles them on a few of the workers.
   var late = Filler(workers)
@@ -31,18 +32,75 @@ pub fn fill(first: Division, tree: Tree, workers: [Worker]) -> List<Slot>? {
     job.due = none
     (worker, end) = try soonest.choose_worker(workers, loads, job.cost)
     limit = if end.is_less_than(even_end) { even_end } else { end }
-    if not late.share(job, edit loads, limit) { late.start(job, worker, edit loads) }
+    if late.share(job, edit loads, limit) is none { late.start(job, worker, edit loads) }
   }
 
   var last = Filler(workers)
   for job in undated {
-    if not last.share(job, edit loads) {
+    if last.share(job, edit loads) is none {
       (worker, _) = try soonest.choose_worker(workers, loads, job.cost)
       last.start(job, worker, edit loads)
     }
   }
 
   interleave(on_time.planned, late.planned) + last.planned.slots
+}
+
+// Places the jobs that can be on time, and returns the positions of the others, in order. On one
+// worker, losing the longest is Moore and Hodgson's rule, which has the fewest late jobs if each
+// runs alone. Sharing only frees time, so this keeps at least as many on time.
+fn fill_on_time(
+  edit filler: Filler,
+  jobs: [Bundle],
+  edit loads: [Nanoseconds],
+  loser: Loser,
+) -> List<Size> {
+  proved require loads.size == filler.planned.workers.size
+  claim every at in result { at < jobs.size }
+
+  var missed = List<Size>(), placed = List.filled(loads.size, Heap<Placed>())
+  for at, job in jobs {
+    var host = filler.add_on_time(job, edit loads)
+
+    // A job that shares its steps may free too little, and then the next longest gives way too.
+    while host is none and loser is :longest {
+      longer = pop_longer(edit placed, filler.planned.workers, job.cost) else break
+      filler.withdraw(jobs[longer.job], longer.host, edit loads)
+      missed.push(longer.job)
+      host = filler.add_on_time(job, edit loads)
+    }
+
+    if host is some(slot) {
+      entry = Placed { cpu_ns: job.cost.cpu_ns, job: at, host: slot }
+      placed[filler.planned.slots[slot].worker].push(entry, is_longer)
+    } else {
+      missed.push(at)
+    }
+  }
+
+  missed.sorted()
+}
+
+// A job that's on time so far, its time if it ran alone, and its batch.
+data Placed { cpu_ns: Nanoseconds, job: Size, host: Size }
+
+fn is_longer(a: Placed, b: Placed) -> Bool { (a.cpu_ns, a.job) > (b.cpu_ns, b.job) }
+
+// Removes the longest job on the workers that could hold `cost`, if it's longer than that.
+fn pop_longer(edit placed: [Heap<Placed>], workers: [Worker], cost: Cost) -> Placed? {
+  proved require placed.size == workers.size
+
+  var longest_ns = cost.cpu_ns, chosen: Size? = none
+  for at, jobs in placed {
+    if jobs.peek() is some(job)
+        and job.cpu_ns > longest_ns
+        and workers[at].memory_mib >= cost.memory_mib {
+      longest_ns = job.cpu_ns
+      chosen = at
+    }
+  }
+
+  placed[try chosen].pop(is_longer)
 }
 
 // Jobs that are due together keep the first plan's order of batches. Within one, they follow its
@@ -84,12 +142,32 @@ fn Filler.new(workers: [Worker]) -> Filler {
   Filler { planned: Schedule(workers), last_user: Map() }
 }
 
-// Adds a job to a batch that has room for it, if its worker would then be done by `limit`. The job
-// is as punctual as that batch, whose jobs were due no later.
-fn Filler.share(edit self, job: Bundle, edit loads: [Nanoseconds], limit: Elapsed? = none) -> Bool {
+// Returns the job's batch, or none if it would be late.
+fn Filler.add_on_time(edit self, job: Bundle, edit loads: [Nanoseconds]) -> Size? {
   proved require loads.size == @planned.workers.size
 
-  var hosts = job.steps.filter_map((node, _) => @last_user.get(node))
+  if @share(job, edit loads) is some(host) { return host }
+  (worker, end) = try soonest.choose_worker(@planned.workers, loads, job.cost)
+  if job.is_late_at(end) { none } else { @start(job, worker, edit loads) }
+}
+
+// Adds a job to a batch that has room for it, if its worker would then be done by `limit`, and
+// returns that batch. The job is as punctual as it, since its jobs were due no later.
+fn Filler.share(
+  edit self,
+  job: Bundle,
+  edit loads: [Nanoseconds],
+  limit: Elapsed? = none,
+) -> Size? {
+  proved require loads.size == @planned.workers.size
+
+  var hosts = job.steps.filter_map((node, _) => {
+    at = try @last_user.get(node)
+
+    // Its job may have given way.
+    if @planned.slots[at].bundle.steps.has(node) { at } else { none }
+  })
+
   hosts.dedup()
   for _, at in reverse hosts {
     host = @planned.slots[at]
@@ -107,16 +185,25 @@ fn Filler.share(edit self, job: Bundle, edit loads: [Nanoseconds], limit: Elapse
     loads[worker] = end.cpu_ns
     @planned.add_to(at, job)
     for node, _ in job.steps { @last_user[node] = at }
-    return true
+    return at
   }
 
-  false
+  none
 }
 
-fn Filler.start(edit self, job: Bundle, worker: Size, edit loads: [Nanoseconds]) {
+fn Filler.start(edit self, job: Bundle, worker: Size, edit loads: [Nanoseconds]) -> ignorable Size {
   proved require worker < loads.size and loads.size == @planned.workers.size
 
   loads[worker] = add_time(loads[worker], job.cost.cpu_ns)
   @planned.append(worker, job)
   for node, _ in job.steps { @last_user[node] = @planned.slots.size - 1 }
+  @planned.slots.size - 1
+}
+
+fn Filler.withdraw(edit self, job: Bundle, host: Size, edit loads: [Nanoseconds]) {
+  proved require host < @planned.slots.size and loads.size == @planned.workers.size
+
+  @planned.take_from(host, job)
+  worker = @planned.slots[host].worker
+  loads[worker] = @planned.work_of(worker)
 }

@@ -2,12 +2,13 @@
 import ./fixtures { fleet_of, jobs_of }
 
 // Returns each worker's batches in the order that they run, as in "0 1 | 2".
-fn filled(option_strings: [Text], fleet: [(Int, Int)]) -> List<Text> {
+fn filled(option_strings: [Text], fleet: [(Int, Int)], loser: Loser = :next) -> List<Text> {
   whole = Tree.of(jobs_of(option_strings))
   workers = fleet_of(fleet)
-  slots = fill(division.divide(whole, workers, :timed), whole, workers) else panic("each job fits")
+  first = division.divide(whole, workers, :timed)
+  slots = fill(first, whole, workers, loser) else panic("each job fits")
   List.filled_by(workers.size, worker => {
-    own = slots.filter(slot => slot.worker == worker)
+    own = slots.filter(slot => slot.worker == worker and not slot.is_empty())
     own.map(slot => slot.bundle.jobs.map((job, _) => "{job}").join(" ")).join(" | ")
   })
 }
@@ -42,4 +43,27 @@ test "a job that's late anyway runs as soon as it makes no other late" {
 test "jobs that are late anyway share, but are spread over the workers that can hold them" {
   expect filled(encodings(4, "due=1s"), [(8000, 1), (8000, 1)]) == ["0 1", "2 3"]
   expect filled(encodings(4, "due=1s"), [(8000, 1), (100, 64)]) == ["0 1 2 3", ""]
+}
+
+test "a long job gives way only on a worker that can hold the shorter one" {
+  requests: List<Text> = [
+    "source=a,denoise=1,denoise=2,denoise=3,denoise=4,due=410s",
+    "source=b,h264=1M,fps=24,due=411s",
+    "source=b,h264=2M,due=412s",
+  ]
+  expect filled(requests, [(250, 1), (300, 1)], :longest) == ["0", "2 | 1"]
+}
+
+test "equal long jobs give way together, since one alone would free nothing" {
+  requests = List<Text>.filled(2, "source=a,av1=1M,due=1010s")
+    + List.filled_by(4, at => "source=b,h264={at + 1}M,due=1011s")
+  expect filled(requests, [(8000, 1)]) == ["0 1 | 2 3 4 5"]
+  expect filled(requests, [(8000, 1)], :longest) == ["2 3 4 5 | 0 1"]
+}
+
+test "a job that gives way leaves its batch to the others" {
+  requests: List<Text> = [
+    "source=a,av1=1M,due=1210s", "source=a,h264=1M,due=1211s", "source=b,h264=1M,due=1212s",
+  ]
+  expect filled(requests, [(8000, 1)], :longest) == ["1 | 2 | 0"]
 }

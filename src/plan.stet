@@ -3,7 +3,7 @@ import ./cost_model { fits_on_some, tree_memory }
 import ./division { Division, Method, jobs_in }
 import ./elapsed { Elapsed }
 import ./estimate
-import ./filling
+import ./filling { Loser }
 import ./group_memory
 import ./jobs { Job, Worker }
 import ./joining
@@ -90,17 +90,36 @@ pub fn Plan.new(requests: [Job], workers: [Worker], is_timed: Bool = false) -> P
   if not is_timed or first.late.is_empty() { return first }
 
   whole = Tree.of(requests)
-  refilled = filling.fill(first.chosen, whole, workers)
+  order = first.chosen
   var best = first
-  if refilled is some(slots) and checked(requests, workers, slots) is some(cut) {
-    best = less_late(best, cut)
-  }
-
+  if filled(requests, workers, order, whole, :next) is some(cut) { best = less_late(best, cut) }
   if not best.late.is_empty() { best = less_late(best, by_method(requests, workers, :alone)) }
+  best = rejoined(requests, workers, best, whole)
+  if best.late.is_empty() { return best }
 
-  rejoined = joining.join_harmless(best.chosen, whole, workers)
-  shared = checked(requests, workers, rejoined) else return best
-  less_late(shared, best)
+  // Joining can bring jobs on time, so long ones only give way if that beats the joined plan.
+  yielded = filled(requests, workers, order, whole, :longest) else return best
+  if timing.is_worse(best.late, yielded.late) {
+    rejoined(requests, workers, yielded, whole)
+  } else {
+    best
+  }
+}
+
+fn filled(requests: [Job], workers: [Worker], first: Division, whole: Tree, loser: Loser) -> Plan? {
+  proved require first.is_complete(whole.outputs.size, workers.size)
+  claim if result is some(plan) { plan.is_for(requests, workers) }
+
+  checked(requests, workers, try filling.fill(first, whole, workers, loser))
+}
+
+fn rejoined(requests: [Job], workers: [Worker], take plan: Plan, whole: Tree) -> Plan {
+  proved require plan.is_for(requests, workers) and whole.outputs.size == requests.size
+  claim result.is_for(requests, workers) and is_no_worse(result.late, old plan.late)
+
+  proposed = joining.join_harmless(plan.chosen, whole, workers)
+  shared = checked(requests, workers, proposed) else return plan
+  less_late(shared, plan)
 }
 
 // A tie goes to `preferred`.

@@ -162,7 +162,7 @@ test "the searches propose plans that pass the check" (scene: Scene) {
   Model { jobs: requests, workers } = Model.of(scene)
   whole = Tree.of(requests)
   chosen = division.divide(whole, workers, each(Method.timed, :alone))
-  cut = filling.fill(chosen, whole, workers) else panic("each job fits")
+  cut = filling.fill(chosen, whole, workers, each(Loser.all)) else panic("each job fits")
   expect checked(requests, workers, cut) is not none
   expect checked(requests, workers, joining.join_harmless(chosen, whole, workers)) is not none
 }

@@ -106,6 +106,12 @@ pub fn Schedule.take_from(edit self, host: Size, own: Bundle) {
   @update_lane(host)
 }
 
+pub fn Schedule.work_of(self, worker: Size) -> Nanoseconds {
+  proved require worker < @workers.size
+
+  @lanes[worker].work_before(@lanes[worker].size)
+}
+
 pub fn Schedule.work(self) -> Nanoseconds {
   estimate.sum(@slots.map(slot => slot.bundle.cost)).cpu_ns
 }
@@ -132,8 +138,7 @@ pub fn Schedule.room_in(self, slot: Slot) -> Room {
 pub fn Schedule.busy_ns(self, slot: Slot) -> Nanoseconds {
   proved require slot.worker < @workers.size
 
-  queue = @lanes[slot.worker]
-  queue.work_before(queue.size) / @workers[slot.worker].cores()
+  @work_of(slot.worker) / @workers[slot.worker].cores()
 }
 
 pub fn Schedule.end_of(self, slot: Slot) -> Elapsed {

@@ -129,7 +129,7 @@ fn end_if_spread(added: [Bundle], workers: [Worker], loads: [Nanoseconds]) -> El
 // Runs each late batch before the first on-time one that can wait for it and the earlier late ones.
 fn interleave(on_time: Schedule, late: Schedule) -> List<Slot> {
   var turns = late.slots.map(slot => (late.end_of(slot).cpu_ns, slot))
-    + on_time.slots.map(slot => (on_time.room_in(slot).queue_ns, slot))
+    + on_time.slots.map(slot => (on_time.opening_in(slot).cpu_ns, slot))
   turns.sort_by(turn => turn.0)
   turns.map(turn => turn.1)
 }
@@ -179,8 +179,8 @@ fn Filler.share(
     }
 
     if limit is some(latest) and latest.is_less_than(end) { continue }
-    room = @planned.room_in(host)
-    if extra.memory_mib > room.memory_mib or extra.cpu_ns > room.queue_ns { continue }
+    room = @planned.opening_in(host)
+    if extra.memory_mib > room.memory_mib or extra.cpu_ns > room.cpu_ns { continue }
 
     loads[worker] = end.cpu_ns
     @planned.add_to(at, job)

@@ -1,10 +1,11 @@
 // Keeps the sharing that harms nobody.
-import ./bundle
+import ./bundle { Bundle }
 import ./division { Division }
 import ./estimate { Cost }
 import ./jobs { Worker }
 import ./listing
 import ./schedule { Schedule, Slot }
+import ./sieve { Guest, Needs, Opening, Sieve }
 import ./tree { Tree }
 
 // Relists outputs and joins batches that repeat a step, until no step is needless and every join
@@ -33,79 +34,140 @@ pub fn join_harmless(chosen: Division, tree: Tree, workers: [Worker]) -> List<Sl
   }
 }
 
-// A batch that may be moved, and the least that it would add to any other.
-data Guest { at: Size, worker: Size, least: Cost }
+// A step that a batch has in common with others, and the cost of the batch's rarer steps. If it's
+// the rarest that a host has too, the batch would add at least that.
+data Repeat { node: Size, rarer: Cost }
 
-// Tries each pair of these batches that may be joined.
+// The batches that repeat one step, in two orders.
+data Sieves { cheapest_first: Sieve, by_worker: Sieve }
+
+// Tries each pair of these batches that may be joined, unless one has just changed. A host only
+// looks under its own steps, for guests that it can afford. Trying every pair would take minutes
+// for a source with thousands of jobs.
 fn join_within(edit planned: Schedule, family: [Size]) {
   proved require every at in family { at < planned.slots.size }
   claim planned.slots.size == old planned.slots.size
   claim never panics except [Cost.plus]
 
-  guests = guests_among(planned, family)
-  least_mib = guests.map(guest => guest.least.memory_mib).min() else return
+  batches = family.filter(at => not planned.slots[at].is_empty())
+  if batches.size < 2 { return }
+
+  var users = Map<Size, Int>()
+  for at in batches {
+    for node, _ in planned.slots[at].bundle.steps { users.increment(node) }
+  }
+
+  var hosts = batches.map(at => (at, repeats_in(planned.slots[at].bundle, users)))
+  var filed = sieves_by_step(planned, hosts)
 
   // The least busy workers choose first, so that the work doesn't gather on a few.
-  hosts = guests.sorted_by(guest => planned.busy_ns(planned.slots[guest.at]))
-  for host in hosts {
-    invariant planned.slots.size == old planned.slots.size  // This makes the proof much quicker.
+  hosts.sort_by(((at, _)) => planned.busy_ns(planned.slots[at]))
+  for (host, repeats) in hosts {
+    if planned.slots[host].is_empty() { continue }
 
-    take_in(edit planned, host.at, guests, least_mib)
+    var opening = planned.opening_in(planned.slots[host])
+    for repeat in repeats {
+      if edit filed.get(repeat.node) is some(sieves) {
+        take_in(edit planned, host, edit opening, edit sieves.cheapest_first)
+      }
+    }
+
+    // There's only more to find if a later batch has less time to spare than the host.
+    nearby = planned.opening_after(planned.slots[host], planned.slots[host])
+    if nearby == opening { continue }
+    for repeat in repeats {
+      if edit filed.get(repeat.node) is some(sieves) {
+        join_later(edit planned, host, nearby, edit sieves.by_worker)
+      }
+    }
   }
 }
 
-// Returns the batches that aren't empty, cheapest first. Each would add at least the steps that no
-// other has, and later joins don't change that.
-fn guests_among(planned: Schedule, family: [Size]) -> List<Guest> {
-  proved require every at in family { at < planned.slots.size }
-  claim every guest in result { guest.at < planned.slots.size }
+// Returns the rarest first, and of two with as many users, the later.
+fn repeats_in(batch: Bundle, users: Map<Size, Int>) -> List<Repeat> {
+  var steps = batch.steps.map((node, cost) => (users.get(node), node, cost))
+  steps.sort_by(((count, node, _)) => (count else 0, -node))
 
-  var is_repeated = Map<Size, Bool>()
-  for at in family {
-    for node, _ in planned.slots[at].bundle.steps { is_repeated[node] = is_repeated.has(node) }
+  var repeats = List<Repeat>(), rarer = Cost {}
+  for (count, node, cost) in steps {
+    if count != 1 { repeats.push(Repeat { node, rarer }) }
+    rarer = rarer.plus(cost)
   }
 
-  var guests = List<Guest>()
-  for at in family {
+  repeats
+}
+
+fn sieves_by_step(planned: Schedule, batches: [(Size, List<Repeat>)]) -> Map<Size, Sieves> {
+  var by_step = Map<Size, List<Guest>>()
+  for (at, repeats) in batches {
     slot = planned.slots[at]
-    if slot.is_empty() { continue }
-    own = slot.bundle.steps.filter_map((node, cost) => {
-      if is_repeated.get(node) == true { none } else { cost }
-    })
-
-    guests.push(Guest { at, worker: slot.worker, least: estimate.sum(own) })
+    latest_end = planned.latest_end_for(slot)
+    for repeat in repeats {
+      needs = Needs { least: repeat.rarer, latest_end }
+      guest = Guest { at, worker: slot.worker, cpu_ns: slot.bundle.cost.cpu_ns, needs }
+      by_step.get_or_insert(repeat.node, []).push(guest)
+    }
   }
 
-  guests.sort_by(guest => guest.least.cpu_ns)
-  guests
+  var filed = Map<Size, Sieves>()
+  for node, guests in by_step {
+    filed[node] = Sieves {
+      cheapest_first: Sieve.of(guests.sorted_by(guest => guest.needs.least.cpu_ns)),
+      by_worker: Sieve.of(guests.sorted_by(guest => guest.worker)),
+    }
+  }
+
+  filed
 }
 
-// Tries the guests that `host` has the memory and the time for. That misses no pair, since a join
-// delays the batch whose place it takes, or the earlier of two on one worker, by all that the other
-// adds. Without this sifting, a source with thousands of jobs would take minutes.
-fn take_in(edit planned: Schedule, host: Size, guests: [Guest], least_mib: Int) {
-  proved require host < planned.slots.size
-    and every guest in guests { guest.at < planned.slots.size }
-  claim planned.slots.size == old planned.slots.size
-  claim never panics except [Cost.plus]
+// Takes in the guests that can wait for `host`, if the rest of its worker's batches can wait too.
+fn take_in(edit planned: Schedule, host: Size, edit opening: Opening, edit sieve: Sieve) {
+  var from: Size = 0
+  while next_guest(planned, edit sieve, from, sieve.guests.size, opening) is some(found) {
+    from = found + 1
+    guest = sieve.guests[found].at
+    if guest != host and planned.can_join(planned.slots[host], planned.slots[guest]) {
+      planned.join(host, guest)
+      opening = planned.opening_in(planned.slots[host])
+    }
+  }
+}
 
+// Joins `host` and later batches of its worker, in either place. That delays nothing after them.
+fn join_later(edit planned: Schedule, host: Size, nearby: Opening, edit sieve: Sieve) {
   if planned.slots[host].is_empty() { return }
 
   worker = planned.slots[host].worker
-  var room = planned.room_in(planned.slots[host])
-  for guest in guests {
-    if guest.least.cpu_ns > room.own_ns or least_mib > room.memory_mib { break }
-    if guest.least.memory_mib > room.memory_mib { continue }
-    if guest.least.cpu_ns > room.queue_ns and guest.worker != worker { continue }
-    if guest.at == host or planned.slots[guest.at].is_empty() { continue }
-
-    if planned.can_join(planned.slots[host], planned.slots[guest.at]) {
-      planned.join(host, guest.at)
-      room = planned.room_in(planned.slots[host])
-    } else if guest.worker == worker
-        and planned.can_join(planned.slots[guest.at], planned.slots[host]) {
-      planned.join(guest.at, host)
-      return
+  var from = sieve.guests.partition_point(guest => (guest.worker, guest.at) <= (worker, host))
+  to = sieve.guests.partition_point(guest => guest.worker <= worker)
+  var opening = nearby
+  while next_guest(planned, edit sieve, from, to, opening) is some(found) {
+    from = found + 1
+    guest = sieve.guests[found].at
+    if planned.can_join(planned.slots[host], planned.slots[guest]) {
+      planned.join(host, guest)
+    } else if planned.can_join(planned.slots[guest], planned.slots[host]) {
+      return planned.join(guest, host)
     }
+
+    opening = planned.opening_after(planned.slots[host], planned.slots[guest])
+  }
+}
+
+// A guest that has changed since it was filed has other needs, so it's left for the next round.
+fn next_guest(
+  planned: Schedule,
+  edit sieve: Sieve,
+  from: Size,
+  to: Size,
+  opening: Opening,
+) -> Size? {
+  var start = from
+  loop {
+    found = try sieve.find(start, to, opening)
+    guest = sieve.guests[found]
+    if planned.slots[guest.at].bundle.cost.cpu_ns == guest.cpu_ns { return found }
+    sieve.strike_out(found)
+    start = found + 1
   }
 }

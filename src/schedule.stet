@@ -6,6 +6,7 @@ import ./elapsed { Elapsed }
 import ./estimate { Cost, Nanoseconds, add_time }
 import ./jobs { Worker }
 import ./lane { Lane, Span }
+import ./sieve { Opening }
 
 // A batch's place. It stays there, empty, if the batch's jobs move to others.
 pub data Slot { bundle: Bundle, worker: Size, position: Size }
@@ -116,22 +117,41 @@ pub fn Schedule.work(self) -> Nanoseconds {
   estimate.sum(@slots.map(slot => slot.bundle.cost)).cpu_ns
 }
 
-// What can be added to a batch without harm.
-pub data Room {
-  memory_mib: Int,
-  own_ns: Nanoseconds,    // the work that its own jobs can wait for
-  queue_ns: Nanoseconds,  // the work that they and those of its worker's later batches can wait for
+// What can be added to a batch without harm to it or to its worker's later batches.
+pub fn Schedule.opening_in(self, host: Slot) -> Opening {
+  proved require host.worker < @workers.size
+
+  queue = @lanes[host.worker]
+  @opening_of(host, queue.slack(host.position, queue.size))
 }
 
-pub fn Schedule.room_in(self, slot: Slot) -> Room {
+// The most that a batch which follows `passed` on the host's worker can add to the host's steps, if
+// they're joined in either place. That only shrinks as more batches are passed.
+pub fn Schedule.opening_after(self, host: Slot, passed: Slot) -> Opening {
+  proved require host.worker < @workers.size
+
+  queue = @lanes[host.worker]
+  between = queue.between(host.position + 1, passed.position + 1).work
+  in_its_place = queue.slack(host.position, passed.position + 1)
+  in_the_later = queue.slack(host.position, host.position + 1) - between
+  @opening_of(host, max(in_its_place, in_the_later))
+}
+
+fn Schedule.opening_of(self, host: Slot, cpu_ns: Nanoseconds) -> Opening {
+  proved require host.worker < @workers.size
+
+  memory_mib = @workers[host.worker].memory_mib - host.bundle.cost.memory_mib
+  Opening { memory_mib, cpu_ns, end: @end_of(host) }
+}
+
+// The latest end that would do a batch's jobs no harm, or none if they have no due time.
+pub fn Schedule.latest_end_for(self, slot: Slot) -> Elapsed? {
   proved require slot.worker < @workers.size
 
-  queue = @lanes[slot.worker]
-  Room {
-    memory_mib: @workers[slot.worker].memory_mib - slot.bundle.cost.memory_mib,
-    own_ns: queue.slack(slot.position, slot.position + 1),
-    queue_ns: queue.slack(slot.position, queue.size),
-  }
+  due = try slot.bundle.due
+  end = @end_of(slot)
+  if slot.bundle.is_late_at(end) { return end }
+  Elapsed { cpu_ns: elapsed.work_by(due, 1), cores: 1 }
 }
 
 // When a batch's worker ends all of its work, rounded down to a nanosecond.

@@ -1,0 +1,98 @@
+// Finds the next of many batches that a host may have room for, without looking at each of them.
+import ./elapsed { Elapsed }
+import ./estimate { Cost, Nanoseconds, add_time }
+
+// What a batch would add to a host at least, and how long it can wait at most.
+pub data Needs { least: Cost, latest_end: Elapsed? }
+
+// No host meets these.
+const unmeetable = Needs {
+  least: Cost { memory_mib: Int.max_value(), cpu_ns: i128.max_value() },
+  latest_end: Elapsed { cpu_ns: 0, cores: 1 },
+}
+
+// Returns needs that are met whenever either of these is.
+fn Needs.or_else(self, other: Needs) -> Needs {
+  Needs {
+    least: Cost {
+      memory_mib: min(@least.memory_mib, other.least.memory_mib),
+      cpu_ns: min(@least.cpu_ns, other.least.cpu_ns),
+    },
+    latest_end: if @latest_end is some(a) and other.latest_end is some(b) {
+      if a.is_less_than(b) { b } else { a }
+    } else {
+      none
+    },
+  }
+}
+
+// What can be added to a host, and when it ends without that.
+pub data Opening { memory_mib: Int, cpu_ns: Nanoseconds, end: Elapsed }
+
+fn Opening.meets(self, needs: Needs) -> Bool {
+  if needs.least.memory_mib > @memory_mib or needs.least.cpu_ns > @cpu_ns { return false }
+  latest = needs.latest_end else return true
+  not latest.is_less_than(Elapsed { ..@end, cpu_ns: add_time(@end.cpu_ns, needs.least.cpu_ns) })
+}
+
+// A batch that may be moved, with its work and its needs when they were reckoned.
+pub data Guest { at: Size, worker: Size, cpu_ns: Nanoseconds, needs: Needs }
+
+// This is a Fenwick tree. The block at n has the least needs of `width(n)` guests, from n on.
+pub type Sieve { pub readonly guests: List<Guest>, blocks: List<Needs> }
+  claim @blocks.size == @guests.size
+
+// The lowest bit that's set, or 1 for 0.
+fn width(at: Size) -> Size {
+  claim result >= 1
+
+  max(at & -at, 1)
+}
+
+pub fn Sieve.of(take guests: List<Guest>) -> Sieve {
+  var built = Sieve { blocks: List.filled(guests.size, unmeetable), guests }
+  for at in reverse 0..built.guests.size { built.update_block(at) }
+  built
+}
+
+// Returns the position of the first guest in `from..to` whose needs are met.
+pub fn Sieve.find(self, from: Size, to: Size, opening: Opening) -> Size? {
+  proved require to <= @guests.size
+
+  var at: Int = from
+  while at < to {
+    if not opening.meets(@blocks[at]) {
+      at += width(at)
+    } else if opening.meets(@guests[at].needs) {
+      return at
+    } else {
+      at += 1
+    }
+  }
+
+  none
+}
+
+// The guest keeps its position, but is never found again.
+pub fn Sieve.strike_out(edit self, position: Size) {
+  proved require position < @guests.size
+
+  @guests[position].needs = unmeetable
+  var at: Int = position
+  while at >= 0 {
+    @update_block(at)
+    at -= width(at)
+  }
+}
+
+fn Sieve.update_block(edit self, at: Size) {
+  proved require at < @guests.size
+
+  var needs = @guests[at].needs, inner = at + 1
+  while inner < min(at + width(at), @guests.size) {
+    needs = needs.or_else(@blocks[inner])
+    inner += width(inner)
+  }
+
+  @blocks[at] = needs
+}

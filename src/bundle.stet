@@ -18,23 +18,43 @@ pub type Bundle {
 
 pub fn Bundle.empty() -> Bundle { Bundle {} }
 
-// Returns a bundle for each of the tree's jobs.
+// Returns a bundle for each of the tree's jobs. Steps that always run together count as one, which
+// is given by the last of them, so that a long job takes no longer to place than a short one.
 pub fn of_each_job(tree: Tree) -> List<Bundle> {
   claim result.size == tree.outputs.size
 
   costs = estimate.node_costs(tree)
+  is_fork = find_forks(tree)
   var bundles = List<Bundle>()
   for job, output in tree.outputs {
     var bundle = Bundle { jobs: Map.of_pairs([(job, output.job.due)]), due: output.job.due }
+    var stretch = Cost {}
     for node in tree.path_to(output.node) {
-      bundle.add_step(node, costs[node])
+      stretch = stretch.plus(costs[node])
       if tree.nodes[node] is :decode(_, _) { bundle.root = node }
+      if is_fork[node] or node == output.node {
+        bundle.add_step(node, replace(edit stretch, Cost {}))
+      }
     }
 
     bundles.push(bundle)
   }
 
   bundles
+}
+
+// Returns whether each node feeds more than one step or output.
+fn find_forks(tree: Tree) -> List<Bool> {
+  claim result.size == tree.nodes.size
+
+  inputs = tree.nodes.filter_map(node => if node is :apply(input, _) { input } else { none })
+  var is_used = List.filled(tree.nodes.size, false), is_fork = List.filled(tree.nodes.size, false)
+  for node in inputs + tree.outputs.map(output => output.node) {
+    is_fork[node] = is_used[node]
+    is_used[node] = true
+  }
+
+  is_fork
 }
 
 pub fn Bundle.is_late_at(self, end: Elapsed) -> Bool {

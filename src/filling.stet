@@ -14,16 +14,13 @@ pub type Loser =
   | next     // that job
   | longest  // the longest so far, by its time alone
 
-// Returns none if a job fits on no worker.
-pub fn fill(first: Division, tree: Tree, workers: [Worker], loser: Loser) -> List<Slot>? {
-  proved require first.is_complete(tree.outputs.size, workers.size)
-
-  var dated = in_order(first, tree)
-  undated = dated.split_off(dated.partition_point(job => job.due is not none))
-
+// Takes the jobs as `in_order` gives them. Returns none if one fits on no worker.
+pub fn fill(jobs: [Bundle], workers: [Worker], loser: Loser) -> List<Slot>? {
+  dated_count = jobs.partition_point(job => job.due is not none)
   var loads = List<Nanoseconds>.filled(workers.size, 0)
   var on_time = Filler(workers)
-  var missed = fill_on_time(edit on_time, dated, edit loads, loser).map(at => dated[at])
+  var missed =
+    fill_on_time(edit on_time, jobs[..dated_count], edit loads, loser).map(at => jobs[at])
 
   // The jobs that are late anyway share too, unless that piles them on a few of the workers.
   var late = Filler(workers)
@@ -36,7 +33,7 @@ pub fn fill(first: Division, tree: Tree, workers: [Worker], loser: Loser) -> Lis
   }
 
   var last = Filler(workers)
-  for job in undated {
+  for job in jobs[dated_count..] {
     if last.share(job, edit loads) is none {
       (worker, _) = try soonest.choose_worker(workers, loads, job.cost)
       last.start(job, worker, edit loads)
@@ -103,14 +100,16 @@ fn pop_longer(edit placed: [Heap<Placed>], workers: [Worker], cost: Cost) -> Pla
   placed[try chosen].pop(is_longer)
 }
 
-// Jobs that are due together keep the first plan's order of batches. Within one, they follow its
-// tree, longest step first, so that those that share the most are neighbors.
-fn in_order(first: Division, tree: Tree) -> List<Bundle> {
-  proved require first.batch_of_job.size == tree.outputs.size
+// Returns the bundles in `own` by urgency. Jobs that are due together keep the first plan's order
+// of batches. Within one, they follow its tree, longest step first, so that those that share the
+// most are neighbors.
+pub fn in_order(first: Division, tree: Tree, own: [Bundle]) -> List<Bundle> {
+  proved require first.batch_of_job.size == tree.outputs.size and own.size == tree.outputs.size
 
+  costs = estimate.node_costs(tree)
   var ranked = List<((Int, Size, List<(i128, Size)>), Bundle)>()
-  for at, job in take bundle.of_each_job(tree) {
-    path = job.steps.map((node, cost) => (-cost.cpu_ns, node))
+  for at, job in own {
+    path = tree.path_to(tree.outputs[at].node).map(node => (-costs[node].cpu_ns, node))
     ranked.push(((job.due else Int.max_value(), first.batch_of_job[at], path), job))
   }
 

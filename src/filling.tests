@@ -6,7 +6,8 @@ fn filled(option_strings: [Text], fleet: [(Int, Int)], loser: Loser = :next) -> 
   whole = Tree.of(jobs_of(option_strings))
   workers = fleet_of(fleet)
   first = division.divide(whole, workers, :timed)
-  slots = fill(first, whole, workers, loser) else panic("each job fits")
+  by_urgency = in_order(first, whole, bundle.of_each_job(whole))
+  slots = fill(by_urgency, workers, loser) else panic("each job fits")
   List.filled_by(workers.size, worker => {
     own = slots.filter(slot => slot.worker == worker and not slot.is_empty())
     own.map(slot => slot.bundle.jobs.map((job, _) => "{job}").join(" ")).join(" | ")

@@ -9,12 +9,12 @@ import ./sieve { Guest, Needs, Opening, Sieve }
 import ./tree { Tree }
 
 // Relists outputs and joins batches that repeat a step, until no step is needless and every join
-// that's left would do harm.
-pub fn join_harmless(chosen: Division, tree: Tree, workers: [Worker]) -> List<Slot> {
+// that's left would do harm. `own` has a bundle for each of the tree's jobs.
+pub fn join_harmless(chosen: Division, tree: Tree, own: [Bundle], workers: [Worker]) -> List<Slot> {
   proved require chosen.is_complete(tree.outputs.size, workers.size)
-  claim never panics except [estimate.cost_of, Cost.plus]
+    and own.size == tree.outputs.size
+  claim never panics except [Cost.plus]
 
-  own = bundle.of_each_job(tree)
   var planned = Schedule.of(chosen, own, workers)
   var families = Map<Size, List<Size>>()
   for at, slot in planned.slots { families.get_or_insert(slot.bundle.root, []).push(at) }

@@ -25,7 +25,7 @@ fn check_joining(model: Model, picks: [u8]) {
     worker_of_batch: runs.map(run => run.worker),
   }
 
-  after = join_harmless(chosen, whole, model.workers)
+  after = join_harmless(chosen, whole, bundle.of_each_job(whole), model.workers)
     .map(slot => Run { worker: slot.worker, jobs: slot.bundle.jobs.keys() })
 
   expect after.flat_map(run => run.jobs).sorted() == chosen.batch_of_job
@@ -47,7 +47,8 @@ fn rejoined(placed: [(Size, Text)], memories_mib: [Int]) -> List<List<Size>> {
     worker_of_batch: placed.map(job => job.0),
   }
 
-  join_harmless(chosen, Tree.of(jobs_of(placed.map(job => job.1))), workers_of(memories_mib))
+  whole = Tree.of(jobs_of(placed.map(job => job.1)))
+  join_harmless(chosen, whole, bundle.of_each_job(whole), workers_of(memories_mib))
     .map(slot => slot.bundle.jobs.keys())
 }
 

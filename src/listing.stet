@@ -6,26 +6,26 @@ import ./schedule { Schedule }
 import ./tree { Tree }
 
 // A batch that has some step, and whether it needs that step for later ones.
-data Maker { at: Size, end: Elapsed, goes_on: Bool }
+data Maker { at: Size, goes_on: Bool }
 
-// Of two that end together, the one that needs the step anyway lets the other drop it.
-fn Maker.is_better_than(self, other: Maker) -> Bool {
-  if other.end.is_less_than(@end) { return false }
-  @end.is_less_than(other.end) or (@goes_on and not other.goes_on)
-}
-
-// `own` has a bundle for each job. This goes by the ends as they are now, so it needs another call
-// if it saves any work.
+// `own` has a bundle for each of the tree's jobs. This goes by the ends as they are now, so it
+// needs another call if it saves any work.
 pub fn list_earliest(edit planned: Schedule, own: [Bundle], tree: Tree) {
+  proved require own.size == tree.outputs.size
   claim planned.slots.size == old planned.slots.size
 
-  makers = best_makers(planned, own, tree)
+  var listed_in = Map<Size, Size>()
+  for at, slot in planned.slots {
+    for job, _ in slot.bundle.jobs { listed_in[job] = at }
+  }
+
+  makers = best_makers(tree, listed_in, planned.slots.map(slot => planned.end_of(slot)))
   var moves = List<(Size, Size, Size)>()
-  for from, slot in planned.slots {
-    for job, _ in slot.bundle.jobs {
-      if makers.get(tree.outputs[job].node) is some(maker) and maker.at != from {
-        moves.push((job, from, maker.at))
-      }
+  for job, output in tree.outputs {
+    if listed_in.get(job) is some(from)
+        and makers[output.node] is some(maker)
+        and maker.at != from {
+      moves.push((job, from, maker.at))
     }
   }
 
@@ -36,18 +36,37 @@ pub fn list_earliest(edit planned: Schedule, own: [Bundle], tree: Tree) {
   }
 }
 
-fn best_makers(planned: Schedule, own: [Bundle], tree: Tree) -> Map<Size, Maker> {
-  var makers = Map<Size, Maker>()
-  for at, slot in planned.slots {
-    end = planned.end_of(slot)
-    for job, _ in slot.bundle.jobs {
-      for node, _ in own[job].steps {
-        maker = Maker { at, end, goes_on: node != tree.outputs[job].node }
-        edit best = makers.get_or_insert(node, maker)
-        if maker.is_better_than(best) { best = maker }
-      }
+// Returns the first batch to end that has each node. A batch has those that lead to its outputs.
+fn best_makers(tree: Tree, listed_in: Map<Size, Size>, ends: [Elapsed]) -> List<Maker?> {
+  proved require every _, at in listed_in { at < ends.size }
+  claim result.size == tree.nodes.size
+  claim every found in result {
+    if found is some(maker) { maker.at < ends.size }
+  }
+
+  var makers = List<Maker?>.filled(tree.nodes.size, none)
+  for job, output in tree.outputs {
+    if listed_in.get(job) is some(at) {
+      makers[output.node] = better(makers[output.node], Maker { at, goes_on: false }, ends)
+    }
+  }
+
+  for at, node in reverse tree.nodes {
+    if node is :apply(input, _) and makers[at] is some(maker) {
+      makers[input] = better(makers[input], Maker { ..maker, goes_on: true }, ends)
     }
   }
 
   makers
+}
+
+// Of two that end together, one that needs the step anyway lets the other drop it.
+fn better(known: Maker?, found: Maker, ends: [Elapsed]) -> Maker {
+  best = known else return found
+  if ends[best.at].is_less_than(ends[found.at]) { return best }
+  if ends[found.at].is_less_than(ends[best.at]) or (found.goes_on and not best.goes_on) {
+    found
+  } else {
+    best
+  }
 }

@@ -1,4 +1,5 @@
 // The plan that's printed: batches, each of which is a tree of steps for one worker.
+import ./bundle { Bundle }
 import ./cost_model { fits_on_some, tree_memory }
 import ./division { Division, Method, jobs_in }
 import ./elapsed { Elapsed }
@@ -90,34 +91,38 @@ pub fn Plan.new(requests: [Job], workers: [Worker], is_timed: Bool = false) -> P
   if not is_timed or first.late.is_empty() { return first }
 
   whole = Tree.of(requests)
-  order = first.chosen
+  own = bundle.of_each_job(whole)
+  by_urgency = filling.in_order(first.chosen, whole, own)
   var best = first
-  if filled(requests, workers, order, whole, :next) is some(cut) { best = less_late(best, cut) }
+  if filled(requests, workers, by_urgency, :next) is some(cut) { best = less_late(best, cut) }
   if not best.late.is_empty() { best = less_late(best, by_method(requests, workers, :alone)) }
-  best = rejoined(requests, workers, best, whole)
+  best = rejoined(requests, workers, best, whole, own)
   if best.late.is_empty() { return best }
 
   // Joining can bring jobs on time, so long ones only give way if that beats the joined plan.
-  yielded = filled(requests, workers, order, whole, :longest) else return best
-  if timing.is_worse(best.late, yielded.late) {
-    rejoined(requests, workers, yielded, whole)
-  } else {
-    best
-  }
+  yielded = filled(requests, workers, by_urgency, :longest) else return best
+  if not timing.is_worse(best.late, yielded.late) { return best }
+  rejoined(requests, workers, yielded, whole, own)
 }
 
-fn filled(requests: [Job], workers: [Worker], first: Division, whole: Tree, loser: Loser) -> Plan? {
-  proved require first.is_complete(whole.outputs.size, workers.size)
+fn filled(requests: [Job], workers: [Worker], by_urgency: [Bundle], loser: Loser) -> Plan? {
   claim if result is some(plan) { plan.is_for(requests, workers) }
 
-  checked(requests, workers, try filling.fill(first, whole, workers, loser))
+  checked(requests, workers, try filling.fill(by_urgency, workers, loser))
 }
 
-fn rejoined(requests: [Job], workers: [Worker], take plan: Plan, whole: Tree) -> Plan {
-  proved require plan.is_for(requests, workers) and whole.outputs.size == requests.size
+fn rejoined(
+  requests: [Job],
+  workers: [Worker],
+  take plan: Plan,
+  whole: Tree,
+  own: [Bundle],
+) -> Plan {
+  proved require plan.is_for(requests, workers)
+  proved require whole.outputs.size == requests.size and own.size == requests.size
   claim result.is_for(requests, workers) and is_no_worse(result.late, old plan.late)
 
-  proposed = joining.join_harmless(plan.chosen, whole, workers)
+  proposed = joining.join_harmless(plan.chosen, whole, own, workers)
   shared = checked(requests, workers, proposed) else return plan
   less_late(shared, plan)
 }

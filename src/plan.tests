@@ -1,4 +1,3 @@
-import ./bundle
 import ./fixtures { Request, jobs_of, manifest_of, workers_of }
 import ./plan_model { Model, Scene }
 
@@ -162,7 +161,9 @@ test "the searches propose plans that pass the check" (scene: Scene) {
   Model { jobs: requests, workers } = Model.of(scene)
   whole = Tree.of(requests)
   chosen = division.divide(whole, workers, each(Method.timed, :alone))
-  cut = filling.fill(chosen, whole, workers, each(Loser.all)) else panic("each job fits")
+  own = bundle.of_each_job(whole)
+  cut = filling.fill(filling.in_order(chosen, whole, own), workers, each(Loser.all))
+    else panic("each job fits")
   expect checked(requests, workers, cut) is not none
-  expect checked(requests, workers, joining.join_harmless(chosen, whole, workers)) is not none
+  expect checked(requests, workers, joining.join_harmless(chosen, whole, own, workers)) is not none
 }

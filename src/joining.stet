@@ -1,21 +1,17 @@
 // Keeps the sharing that harms nobody.
 import ./bundle { Bundle }
-import ./division { Division }
 import ./estimate { Cost }
-import ./jobs { Worker }
 import ./listing
-import ./schedule { Schedule, Slot }
+import ./schedule { Schedule }
 import ./sieve { Guest, Needs, Opening, Sieve }
 import ./tree { Tree }
 
 // Relists outputs and joins batches that repeat a step, until no step is needless and every join
 // that's left would do harm. `own` has a bundle for each of the tree's jobs.
-pub fn join_harmless(chosen: Division, tree: Tree, own: [Bundle], workers: [Worker]) -> List<Slot> {
-  proved require chosen.is_complete(tree.outputs.size, workers.size)
-    and own.size == tree.outputs.size
+pub fn join_harmless(take planned: Schedule, tree: Tree, own: [Bundle]) -> Schedule {
+  proved require own.size == tree.outputs.size
   claim never panics except [Cost.plus]
 
-  var planned = Schedule.of(chosen, own, workers)
   var families = Map<Size, List<Size>>()
   for at, slot in planned.slots { families.get_or_insert(slot.bundle.root, []).push(at) }
 
@@ -29,7 +25,7 @@ pub fn join_harmless(chosen: Division, tree: Tree, own: [Bundle], workers: [Work
     for _, family in families { join_within(edit planned, family) }
 
     left = planned.work()
-    if left >= work { return planned.slots }
+    if left >= work { return planned }
     work = left
   }
 }

@@ -1,5 +1,14 @@
+import ./division { Division }
 import ./fixtures { jobs_of, workers_of }
+import ./jobs { Job, Worker }
 import ./plan_model { Model, Run, Scene }
+import ./schedule { Slot }
+
+fn slots_after_joining(chosen: Division, requests: [Job], workers: [Worker]) -> List<Slot> {
+  whole = Tree.of(requests)
+  own = bundle.of_each_job(whole)
+  join_harmless(Schedule.of(chosen, own, workers), whole, own).slots
+}
 
 test "joining any plan harms no job, and leaves no harmless join" (scene: Scene, picks: List<u8>) {
   check_joining(Model.of(scene), picks)
@@ -10,8 +19,6 @@ test "the same goes for a crowded night" (seed: u32, picks: [u8; 10]) {
 }
 
 fn check_joining(model: Model, picks: [u8]) {
-  whole = Tree.of(model.jobs)
-
   // The jobs run alone and in the input's order, so that an urgent one can follow any other.
   var runs = List<Run>()
   for job in 0..model.jobs.size {
@@ -25,7 +32,7 @@ fn check_joining(model: Model, picks: [u8]) {
     worker_of_batch: runs.map(run => run.worker),
   }
 
-  after = join_harmless(chosen, whole, bundle.of_each_job(whole), model.workers)
+  after = slots_after_joining(chosen, model.jobs, model.workers)
     .map(slot => Run { worker: slot.worker, jobs: slot.bundle.jobs.keys() })
 
   expect after.flat_map(run => run.jobs).sorted() == chosen.batch_of_job
@@ -47,8 +54,7 @@ fn rejoined(placed: [(Size, Text)], memories_mib: [Int]) -> List<List<Size>> {
     worker_of_batch: placed.map(job => job.0),
   }
 
-  whole = Tree.of(jobs_of(placed.map(job => job.1)))
-  join_harmless(chosen, whole, bundle.of_each_job(whole), workers_of(memories_mib))
+  slots_after_joining(chosen, jobs_of(placed.map(job => job.1)), workers_of(memories_mib))
     .map(slot => slot.bundle.jobs.keys())
 }
 

@@ -1,13 +1,13 @@
 // The plan that's printed: batches, each of which is a tree of steps for one worker.
-import ./bundle { Bundle }
+import ./bundle
 import ./cost_model { fits_on_some, tree_memory }
 import ./division { Division, Method, jobs_in }
 import ./elapsed { Elapsed }
 import ./estimate
-import ./filling { Loser }
+import ./filling
+import ./finishing
 import ./group_memory
 import ./jobs { Job, Worker }
-import ./joining
 import ./schedule { Slot }
 import ./timing { LateJob, are_ends_of, is_no_worse, report_of }
 import ./tree { Tree }
@@ -93,38 +93,17 @@ pub fn Plan.new(requests: [Job], workers: [Worker], is_timed: Bool = false) -> P
   whole = Tree.of(requests)
   own = bundle.of_each_job(whole)
   by_urgency = filling.in_order(first.chosen, whole, own)
+  refilled = filling.fill(by_urgency, workers, :next)
   var best = first
-  if filled(requests, workers, by_urgency, :next) is some(cut) { best = less_late(best, cut) }
+  if refilled is some(slots) and checked(requests, workers, slots) is some(cut) {
+    best = less_late(best, cut)
+  }
+
   if not best.late.is_empty() { best = less_late(best, by_method(requests, workers, :alone)) }
-  best = rejoined(requests, workers, best, whole, own)
-  if best.late.is_empty() { return best }
 
-  // Joining can bring jobs on time, so long ones only give way if that beats the joined plan.
-  yielded = filled(requests, workers, by_urgency, :longest) else return best
-  if not timing.is_worse(best.late, yielded.late) { return best }
-  rejoined(requests, workers, yielded, whole, own)
-}
-
-fn filled(requests: [Job], workers: [Worker], by_urgency: [Bundle], loser: Loser) -> Plan? {
-  claim if result is some(plan) { plan.is_for(requests, workers) }
-
-  checked(requests, workers, try filling.fill(by_urgency, workers, loser))
-}
-
-fn rejoined(
-  requests: [Job],
-  workers: [Worker],
-  take plan: Plan,
-  whole: Tree,
-  own: [Bundle],
-) -> Plan {
-  proved require plan.is_for(requests, workers)
-  proved require whole.outputs.size == requests.size and own.size == requests.size
-  claim result.is_for(requests, workers) and is_no_worse(result.late, old plan.late)
-
-  proposed = joining.join_harmless(plan.chosen, whole, own, workers)
-  shared = checked(requests, workers, proposed) else return plan
-  less_late(shared, plan)
+  finished = finishing.finish(best.chosen, whole, own, by_urgency, workers)
+  shared = checked(requests, workers, finished) else return best
+  less_late(shared, best)
 }
 
 // A tie goes to `preferred`.

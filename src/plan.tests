@@ -162,8 +162,9 @@ test "the searches propose plans that pass the check" (scene: Scene) {
   whole = Tree.of(requests)
   chosen = division.divide(whole, workers, each(Method.timed, :alone))
   own = bundle.of_each_job(whole)
-  cut = filling.fill(filling.in_order(chosen, whole, own), workers, each(Loser.all))
-    else panic("each job fits")
+  by_urgency = filling.in_order(chosen, whole, own)
+  cut = filling.fill(by_urgency, workers, each(filling.Loser.all)) else panic("each job fits")
   expect checked(requests, workers, cut) is not none
-  expect checked(requests, workers, joining.join_harmless(chosen, whole, own, workers)) is not none
+  expect checked(requests, workers, finishing.finish(chosen, whole, own, by_urgency, workers))
+    is not none
 }

@@ -117,6 +117,32 @@ pub fn Schedule.work(self) -> Nanoseconds {
   estimate.sum(@slots.map(slot => slot.bundle.cost)).cpu_ns
 }
 
+// How many jobs are late, and the worst lateness.
+pub data Lateness { jobs: Int, worst: Elapsed }
+
+pub fn Lateness.is_less_than(self, other: Lateness) -> Bool {
+  if @jobs != other.jobs { @jobs < other.jobs } else { @worst.is_less_than(other.worst) }
+}
+
+pub fn Schedule.lateness(self) -> Lateness {
+  var delays = List<Elapsed>()
+  for slot in @slots {
+    end = @end_of(slot)
+    for _, stated in slot.bundle.jobs {
+      due = stated else continue
+      excess_ns = end.cpu_ns - elapsed.work_by(due, end.cores)
+      if excess_ns > 0 { delays.push(Elapsed { cpu_ns: excess_ns, cores: end.cores }) }
+    }
+  }
+
+  var worst = Elapsed { cpu_ns: 0, cores: 1 }
+  for delay in delays {
+    if worst.is_less_than(delay) { worst = delay }
+  }
+
+  Lateness { jobs: delays.size, worst }
+}
+
 // What can be added to a batch without harm to it or to its worker's later batches.
 pub fn Schedule.opening_in(self, host: Slot) -> Opening {
   proved require host.worker < @workers.size

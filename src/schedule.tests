@@ -22,3 +22,13 @@ test "a join is allowed just if the model finds it harmless" (scene: Scene) {
     }
   }
 }
+
+test "a schedule is as late as the model finds it" (seed: u32) {
+  model = Model.of_night(seed, each(1, 3))
+  whole = tree.Tree.of(model.jobs)
+  chosen = division.divide(whole, model.workers, :timed)
+  Lateness { jobs, worst } =
+    Schedule.of(chosen, bundle.of_each_job(whole), model.workers).lateness()
+  worst_ticks = Int(worst.cpu_ns) * plan_model.ticks_per_ns / worst.cores
+  expect (jobs, worst_ticks) == model.score(model.first_plan())
+}

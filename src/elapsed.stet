@@ -11,7 +11,8 @@ pub data Elapsed { cpu_ns: Nanoseconds, cores: Cores }
 // Below this, work can be multiplied by any number of cores.
 const max_safe_ns: i128 = i128.max_value() / 65_536
 
-pub fn Elapsed.is_less_than(self, other: Elapsed) -> Bool {
+// This is inline since choosing a worker calls it for every worker of the fleet.
+pub inline fn Elapsed.is_less_than(self, other: Elapsed) -> Bool {
   claim result == (@cpu_ns * other.cores < other.cpu_ns * @cores)
   claim never panics
 

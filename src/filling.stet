@@ -54,13 +54,20 @@ fn fill_on_time(
 ) -> List<Size> {
   proved require loads.size == filler.planned.workers.size
   claim every at in result { at < jobs.size }
+  claim filler.planned.workers == old filler.planned.workers
+  claim never panics except [Cost.plus]
 
   var missed = List<Size>(), placed = List.filled(loads.size, Heap<Placed>())
   for at, job in jobs {
+    invariant are_within(placed, jobs.size, filler.planned.slots.size)
+
     var host = filler.add_on_time(job, edit loads)
 
     // A job that shares its steps may free too little, and then the next longest gives way too.
     while host is none and loser is :longest {
+      invariant are_within(placed, jobs.size, filler.planned.slots.size)
+      decreases placed.sum(heap => heap.size)
+
       longer = pop_longer(edit placed, filler.planned.workers, job.cost) else break
       filler.withdraw(jobs[longer.job], longer.host, edit loads)
       missed.push(longer.job)
@@ -80,6 +87,12 @@ fn fill_on_time(
 
 // A job that's on time so far, its time if it ran alone, and its batch.
 data Placed { cpu_ns: Nanoseconds, job: Size, host: Size }
+
+spec fn are_within(placed: [Heap<Placed>], job_count: Int, batch_count: Int) -> Bool {
+  every heap in placed {
+    every entry in heap.items() { entry.job < job_count and entry.host < batch_count }
+  }
+}
 
 fn is_longer(a: Placed, b: Placed) -> Bool { (a.cpu_ns, a.job) > (b.cpu_ns, b.job) }
 
@@ -144,6 +157,8 @@ fn Filler.new(workers: [Worker]) -> Filler {
 // Returns the job's batch, or none if it would be late.
 fn Filler.add_on_time(edit self, job: Bundle, edit loads: [Nanoseconds]) -> Size? {
   proved require loads.size == @planned.workers.size
+  claim @planned.workers == old @planned.workers and @planned.slots.size >= old @planned.slots.size
+  claim if result is some(host) { host < @planned.slots.size }
 
   if @share(job, edit loads) is some(host) { return host }
   (worker, end) = try soonest.choose_worker(@planned.workers, loads, job.cost)

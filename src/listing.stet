@@ -2,6 +2,7 @@
 // That adds no step to any batch, so no job is ready later and no worker needs more memory.
 import ./bundle { Bundle }
 import ./elapsed { Elapsed }
+import ./estimate
 import ./schedule { Schedule }
 import ./tree { Tree }
 
@@ -13,12 +14,9 @@ data Maker { at: Size, goes_on: Bool }
 pub fn list_earliest(edit planned: Schedule, own: [Bundle], tree: Tree) {
   proved require own.size == tree.outputs.size
   claim planned.slots.size == old planned.slots.size
+  claim never panics except [estimate.Cost.plus]
 
-  var listed_in = Map<Size, Size>()
-  for at, slot in planned.slots {
-    for job, _ in slot.bundle.jobs { listed_in[job] = at }
-  }
-
+  listed_in = planned.batch_of_each_job()
   makers = best_makers(tree, listed_in, planned.slots.map(slot => planned.end_of(slot)))
   var moves = List<(Size, Size, Size)>()
   for job, output in tree.outputs {

@@ -107,6 +107,17 @@ pub fn Schedule.take_from(edit self, host: Size, own: Bundle) {
   @update_lane(host)
 }
 
+pub fn Schedule.batch_of_each_job(self) -> Map<Size, Size> {
+  claim every _, at in result { at < @slots.size }
+
+  var found = Map<Size, Size>()
+  for at, slot in @slots {
+    for job, _ in slot.bundle.jobs { found[job] = at }
+  }
+
+  found
+}
+
 pub fn Schedule.work_of(self, worker: Size) -> Nanoseconds {
   proved require worker < @workers.size
 
@@ -157,9 +168,11 @@ pub fn Schedule.opening_after(self, host: Slot, passed: Slot) -> Opening {
   proved require host.worker < @workers.size
 
   queue = @lanes[host.worker]
-  between = queue.between(host.position + 1, passed.position + 1).work
+  own_ns = queue.slack(host.position, host.position + 1)
+  if passed.position <= host.position { return @opening_of(host, own_ns) }
+
   in_its_place = queue.slack(host.position, passed.position + 1)
-  in_the_later = queue.slack(host.position, host.position + 1) - between
+  in_the_later = own_ns - queue.between(host.position + 1, passed.position + 1).work
   @opening_of(host, max(in_its_place, in_the_later))
 }
 

@@ -42,14 +42,21 @@ pub data Guest { at: Size, worker: Size, cpu_ns: Nanoseconds, needs: Needs }
 pub type Sieve { pub readonly guests: List<Guest>, blocks: List<Needs> }
   claim @blocks.size == @guests.size
 
+// Whether each guest is one of this many batches.
+pub spec fn Sieve.is_among(self, batch_count: Int) -> Bool {
+  every guest in @guests { guest.at < batch_count }
+}
+
 // The lowest bit that's set, or 1 for 0.
 fn width(at: Size) -> Size {
-  claim result >= 1
+  claim 1 <= result <= max(at, 1)
 
   max(at & -at, 1)
 }
 
 pub fn Sieve.of(take guests: List<Guest>) -> Sieve {
+  claim result.guests == old guests
+
   var built = Sieve { blocks: List.filled(guests.size, unmeetable), guests }
   for at in reverse 0..built.guests.size { built.update_block(at) }
   built
@@ -58,6 +65,7 @@ pub fn Sieve.of(take guests: List<Guest>) -> Sieve {
 // Returns the position of the first guest in `from..to` whose needs are met.
 pub fn Sieve.find(self, from: Size, to: Size, opening: Opening) -> Size? {
   proved require to <= @guests.size
+  claim if result is some(found) { from <= found < to }
 
   var at: Int = from
   while at < to {
@@ -76,6 +84,8 @@ pub fn Sieve.find(self, from: Size, to: Size, opening: Opening) -> Size? {
 // The guest keeps its position, but is never found again.
 pub fn Sieve.strike_out(edit self, position: Size) {
   proved require position < @guests.size
+  claim @guests.size == old @guests.size
+    and every at, guest in @guests { guest.at == (old @guests)[at].at }
 
   @guests[position].needs = unmeetable
   var at: Int = position

@@ -14,7 +14,10 @@ test "joining any plan harms no job, and leaves no harmless join" (scene: Scene,
   check_joining(Model.of(scene), picks)
 }
 
-test "the same goes for a crowded night" (seed: u32, picks: [u8; 10]) {
+test "joining a crowded night harms no job, and leaves no needless work" (
+  seed: u32,
+  picks: [u8; 10],
+) {
   check_joining(Model.of_night(seed, each(1, 3)), picks)
 }
 

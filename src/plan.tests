@@ -87,6 +87,17 @@ test "no batch runs a step just for outputs that another makes as soon" (
   expect not model.has_needless_step(runs)
 }
 
+test "a crowded night's plan keeps the rules on lateness and on joining" (
+  seed: u32,
+  fleet_size: FleetSize,
+) {
+  model = Model.of_night(seed, fleet_size, job_count: 16)
+  runs = model.runs_of(Plan(model.jobs, model.workers, is_timed: true))
+  expect model.score(runs) <= model.score(model.first_plan())
+  expect model.score(runs) <= model.score(model.placed_alone())
+  expect model.has_no_harmless_join(runs)
+}
+
 test "equal jobs never have their output made twice" (seed: u32, fleet_size: FleetSize) {
   model = Model.of_night(seed, fleet_size)
   runs = model.runs_of(Plan(model.jobs, model.workers, is_timed: each(false, true)))

@@ -116,9 +116,9 @@ worker's cores and each batch's end, rounded up to a second, and closes with lin
    and memory allow, and lets the jobs that are late anyway give way to the rest. The other places
    every job alone, by the first plan's rule. The best of the three has the fewest late jobs, and
    then the least worst lateness.
-3. Each job is then listed in the first batch to end that makes its output, even as a step toward
-   another, and the steps that no job still needs are dropped. Batches that repeat a step are joined,
-   wherever that keeps within the worker's memory, makes no job late and makes no late one later.
+3. Its batches that repeat a step are then joined, wherever that keeps within the worker's memory,
+   makes no job late and makes no late one later. Each job is listed in the first batch to end that
+   makes its output, even as a step toward another, and steps that no job still needs are dropped.
    Both are repeated until they save no more work.
 4. If a job is still late, the batches are filled again, but when there's no time for a job, the
    longest so far gives way. If that's better, it goes through step 3 and is the plan.

@@ -15,6 +15,9 @@ pub fn join_harmless(take planned: Schedule, tree: Tree, own: [Bundle]) -> Sched
   var families = Map<Size, List<Size>>()
   for at, slot in planned.slots { families.get_or_insert(slot.bundle.root, []).push(at) }
 
+  // Joins go first, since a late job that's relisted keeps its new batch from growing.
+  for _, family in families { join_within(edit planned, family) }
+
   // Work that's saved makes other batches end sooner, which can allow changes that weren't
   // harmless.
   var work = planned.work()

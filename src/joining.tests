@@ -90,3 +90,11 @@ test "joins that could take either place are spread over the workers" {
   ]
   expect rejoined(placed, [1000, 1000]) == [[0, 1], [], [], [3, 2]]
 }
+
+test "a late job isn't relisted where that would stop its whole batch from joining" {
+  requests =
+    jobs_of(["source=a,h264=1M,due=1h", "source=a,h264=1M,due=1s", "source=a,h264=2M,due=1s"])
+  chosen = Division { batch_of_job: [0, 1, 1], worker_of_batch: [0, 0] }
+  slots = slots_after_joining(chosen, requests, workers_of([1000]))
+  expect slots.map(slot => slot.bundle.jobs.keys()) == [[0, 1, 2], []]
+}

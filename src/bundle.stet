@@ -10,8 +10,10 @@ pub type Bundle {
   pub readonly steps: Map<Size, Cost> = Map(),
   pub readonly cost: Cost = Cost {},
   pub readonly root: Size = 0,  // two bundles repeat a step just if they have the same root
-  pub due: Due? = none,  // the earliest of its jobs' due times
-  saved_ns: Map<Size, Nanoseconds> = Map(),  // by each step that more than one of its jobs needs
+  pub due: Due? = none,         // the earliest of its jobs' due times
+
+  // What sharing each step saves, which is its time for each job after the first that needs it.
+  saved_ns: Map<Size, Nanoseconds> = Map(),
 }
   claim @cost.cpu_ns == @steps.values().sum(cost => cost.cpu_ns)
   claim @cost.memory_mib == @steps.values().sum(cost => cost.memory_mib)
@@ -93,7 +95,7 @@ pub fn Bundle.release(edit self, own: Bundle) {
     }
   }
 
-  // This is only slow if the most urgent job leaves, so callers release the least urgent first.
+  // This is only slow if the most urgent job leaves.
   if own.due == @due and not @jobs.any((_, due) => due == own.due) {
     @due = @jobs.filter_map((_, due) => due).min()
   }

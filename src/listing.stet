@@ -27,6 +27,7 @@ pub fn list_earliest(edit planned: Schedule, own: [Bundle], tree: Tree) {
     }
   }
 
+  // The most urgent move last, so that a batch's due time seldom has to be found again.
   moves.sort_by(((job, _, _)) => own[job].due else Int.max_value())
   for _, (job, from, to) in reverse moves {
     planned.add_to(to, own[job])

@@ -48,7 +48,8 @@ The owner has decided these:
   step toward something else.
 - A plan with a late job is printed in full, with exit code 4.
 - 100,000 jobs from 5,000 sources on 200 workers, with due times that force cuts, take ten seconds
-  at most.
+  at most. They take about ten if all have one source, however they overlap. No rule on sharing or
+  due times is given up for speed, and README.md lists the shapes that stay slower.
 - In a job, an option can't begin with a digit after any `due`, or after a `largest` that ends in a
   digit.
 - Workers can't pass raw frames to each other. Each part of a tree that's cut repeats the steps that
@@ -60,8 +61,8 @@ The owner has decided these:
   them, so 45 KB of input can take 3 GB to plan, and some 200 million steps of the largest source
   would overflow the savings.
 - The speed on large fleets is good enough. Untimed, 100,000 batches take about a second on 200
-  workers, and 6 seconds on 20,000. Timed, 100,000 jobs can take 10 seconds if nearly all have one
-  source, and a minute on 20,000 workers.
+  workers, and 6 seconds on 20,000. Timed, 100,000 jobs take a minute on 20,000 workers.
+- No job or source can be named `=>`, though a name can have that in it.
 - One bad line stops the whole plan, so that nobody runs a plan that lacks an output.
 - Memory limits are kept by the figures in src/estimate.stet, which are unmeasured guesses.
 - An `fps` step is printed as a short decimal if one equals its rate, however that was written. A
@@ -94,4 +95,5 @@ A user may also notice these:
 - A job's own `due` replaces its source's, even if it's later.
 - A worker's cores are printed like the plan's other counts, as in `1,024 cores`.
 - If cutting leaves as many jobs late as the first plan, and the worst as late, the first plan
-  stays.
+  stays. Likewise, a long job keeps its place unless giving way is better.
+- A worker, a preset or an unknown option can be named `=>`.

@@ -125,8 +125,16 @@ worker's cores and each batch's end, rounded up to a second, and closes with lin
 
 With one worker, no order of the jobs, each run alone, would leave fewer of them late. On several,
 planning is greedy, so a job can be late even though some plan would have every job on time.
-100,000 jobs from 5,000 sources take about 3 seconds to plan on 200 workers. They can take 10 if
-nearly all have one source, and a minute on 20,000 workers.
+
+100,000 timed jobs take 3 to 6 seconds to plan on 200 workers, whether they have 5,000 sources or
+one, and however often an output is requested. These shapes are slower:
+
+| 100,000 timed jobs | Time |
+|-|-|
+| with 12 steps each, most of them their own | 5 to 7 s |
+| with 32 steps each, most of them their own | 13 s, and 4 GiB |
+| of one source, whose tree forks at each of 16 steps and has an output at each | 9 to 15 s |
+| on 20,000 workers | about a minute |
 
 ## What's proved
 Memory and time here are the program's estimates, and not what a real worker will use.
@@ -188,9 +196,9 @@ Nothing is proved of the C code, which runs in a sandbox. The program stops with
 the pieces that `getsubopt` returns spell the option string again, are split at every comma and have
 the right keys. The proofs about reading rest on that check. Arithmetic is checked for overflow too.
 
-The searches that fill, relist and join batches in steps 2 to 4 are only proved to end and not to crash.
-What they propose is used only if it has every job, fits in memory and is no worse than the best
-plan so far, which is otherwise kept. The proofs about timed plans rest on that check.
+The searches that fill, relist and join batches in steps 2 to 4 are only proved to end and not to
+crash. What they propose is used only if it has every job, fits in memory and is no worse than the
+best plan so far, which is otherwise kept. The proofs about timed plans rest on that check.
 
 ## What's only tested
 - Splitting the input into lines, and passing every job and worker on to the planner.
@@ -211,8 +219,10 @@ plan so far, which is otherwise kept. The proofs about timed plans rest on that 
   that another makes as soon. Tests check generated plans against the same model.
 - That filling batches brings jobs on time, and that long jobs give way. Tests compare generated
   plans for one worker with every order of their ten jobs.
-- That 100,000 jobs with due times take at most ten seconds of CPU time. test/timed.sh tries just
-  six inputs, and none of them asks for an output twice.
+- That 100,000 jobs with due times take at most ten seconds of CPU time. test/timed.sh tries eight
+  inputs. slow/shapes.sh, which is run by hand, tries 60 more whose jobs have one source and overlap
+  in different ways. No job in those has over four steps, and the slower shapes were timed by
+  hand.
 - That reading and printing don't crash, and the largest source's estimates don't overflow.
 
 The division is greedy, so it may not save the most that's possible. The estimates use rough

@@ -23,6 +23,36 @@ test "a plan is made from a file or from standard input" with scenarios {
   })
 }
 
+test "a file can have comments, blank lines, CR LF and no last line end" with scenarios {
+  input = """
+    # Tonight
+    worker w memory=2GB
+
+    source tape size=720x576,fps=pal,seconds=1800
+    preset clean deinterlace,denoise=5
+    job master source=tape,preset=clean
+    job tv source=tape,preset=clean,crop=704x576,hevc=1234567
+    """
+  stdout = """
+    worker w (1,907 MiB)
+      batch 1: 147 MiB, 0h44m34s of CPU time
+        decode tape
+        deinterlace
+        denoise=5 => master
+        crop=704x576
+        h265=1234567 => tv
+
+    Without sharing:  8 steps, 0h52m21s of CPU time
+    With this plan:   5 steps, 0h44m34s of CPU time
+    Estimated saving: 3 steps, 0h07m46s of CPU time (14.8%)
+
+    """
+  with_tool(() => {
+    scenarios.write_file("tonight.jobs", input.replace("\n", "\r\n"))
+    expect run_command("tonight.jobs") == CommandResult { stdout }
+  })
+}
+
 test "every job and worker in the input reaches the plan" (requests: List<Request>) with scenarios {
   workers = workers_of([300, 1_000_000, 700])
   option_strings = requests.map(request => request.options()) + ["source=b"]
@@ -41,9 +71,9 @@ test "every job and worker in the input reaches the plan" (requests: List<Reques
 }
 
 test "a missing file or a wrong flag exits with 2" with scenarios {
+  stderr = "stepplan: \"missing.jobs\": no such file or folder\n"
   with_tool(() => {
-    expect run_command("x")
-      == CommandResult { exit_code: 2, stderr: "stepplan: \"x\": no such file or folder\n" }
+    expect run_command("missing.jobs") == CommandResult { exit_code: 2, stderr }
     expect run_command("--fast").exit_code == 2
     expect run_command("--help").stdout.contains("usage")
   })

@@ -146,3 +146,33 @@ test "a timed plan prints short decimals too" with scenarios {
     expect run_command("", input: input) == CommandResult { exit_code: 4, stdout }
   })
 }
+
+test "nearly equal rates stay distinct, and one with no short decimal is a fraction"
+    with scenarios {
+  input = """
+    worker w memory=8GiB
+    source film size=1080p,fps=60,seconds=600
+    job a source=film,fps=ntsc
+    job b source=film,fps=29.97
+    job c source=film,fps=60000/2002
+    job d source=film,fps=29.9701
+    job e source=film,fps=0.0625
+    """
+  stdout = """
+    worker w (8,192 MiB)
+      batch 1: 152 MiB, 0h07m27s of CPU time
+        decode film
+        ├─ fps=30000/1001 => a => c
+        ├─ fps=29.97 => b
+        ├─ fps=299701/10000 => d
+        └─ fps=1/16 => e
+
+    Without sharing:  10 steps, 0h18m39s of CPU time
+    With this plan:   5 steps, 0h07m27s of CPU time
+    Estimated saving: 5 steps, 0h11m11s of CPU time (60.0%)
+
+    """
+  with_tool(() => {
+    expect run_command("", input: input) == CommandResult { stdout }
+  })
+}

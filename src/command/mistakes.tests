@@ -14,6 +14,24 @@ test "every bad line is reported, and there's no plan" with scenarios {
   })
 }
 
+test "a job can't take another's name, even after a bad line" with scenarios {
+  input = """
+    worker w memory=8GiB
+    source film size=1080p,fps=24,seconds=600
+    job a source=film,denoise=11
+    job b source=film,h264=3M
+    job b source=film,h264=6M
+    """
+  stderr = """
+    stepplan: line 3: denoise=11: expected a strength from 1 to 10
+    stepplan: line 5: b is already declared
+
+    """
+  with_tool(() => {
+    expect run_command("", input: input) == CommandResult { exit_code: 1, stderr }
+  })
+}
+
 test "there's no plan if a job fits on no worker" with scenarios {
   stderr = "stepplan: job x needs 280 MiB, and no worker has that much\n"
   with_tool(() => {

@@ -165,3 +165,37 @@ test "the longest work and due times can be planned together" with scenarios {
       """)
   })
 }
+
+test "jobs that share an output each have their own due time, or else their source's"
+    with scenarios {
+  input = """
+    worker w memory=8GiB,cores=2
+    source film size=1080p,fps=24,seconds=600,due=5m
+    job web source=film,h264=3M
+    job archive source=film,h264=3M,due=1h
+    job news source=film,avc=3000k,due=1m
+    """
+  stdout = """
+    worker w (8,192 MiB, 2 cores)
+      batch 1: 258 MiB, 0h20m54s of CPU time, ends at 0h10m28s
+        decode film
+        h264=3000k => web => archive => news
+
+    Without sharing:  6 steps, 1h02m42s of CPU time
+    With this plan:   2 steps, 0h20m54s of CPU time
+    Estimated saving: 4 steps, 0h41m48s of CPU time (66.6%)
+    All done at:      0h10m28s
+    Late: job web, due at 0h05m00s, ready at 0h10m28s
+    Late: job news, due at 0h01m00s, ready at 0h10m28s
+
+    """
+  with_tool(() => {
+    expect run_command("", input: input) == CommandResult { exit_code: 4, stdout }
+  })
+}
+
+test "a worker's cores are printed with commas" with scenarios {
+  lines = ["worker w memory=8GiB,cores=1024", "source film size=1080p,fps=24,seconds=600"]
+  stdout = "worker w (8,192 MiB, 1,024 cores)\n  idle\n\nThere are no jobs.\n"
+  with_tool(() => { expect run_lines(lines) == CommandResult { stdout } })
+}

@@ -1,4 +1,4 @@
-import ./plan_model { Model }
+import ./scenes
 
 type Job = Int where 0 <= it < 10
 
@@ -6,7 +6,7 @@ test "a bundle has the cost and the due time of the jobs that are left in it" (
   seed: u32,
   changes: List<Job>,
 ) {
-  model = Model.of_night(seed, 1)
+  model = scenes.night(seed, 1)
   own = of_each_job(Tree.of(model.jobs))
   var batch = Bundle.empty(), members = List<Size>()
   for job in changes {

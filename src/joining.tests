@@ -1,7 +1,8 @@
 import ./division { Division }
 import ./fixtures { jobs_of, workers_of }
 import ./jobs { Job, Worker }
-import ./plan_model { Model, Run, Scene }
+import ./plan_model { Model, Run }
+import ./scenes { Scene }
 import ./schedule { Slot }
 
 fn slots_after_joining(chosen: Division, requests: [Job], workers: [Worker]) -> List<Slot> {
@@ -11,14 +12,14 @@ fn slots_after_joining(chosen: Division, requests: [Job], workers: [Worker]) -> 
 }
 
 test "joining any plan harms no job, and leaves no harmless join" (scene: Scene, picks: List<u8>) {
-  check_joining(Model.of(scene), picks)
+  check_joining(scenes.model_of(scene), picks)
 }
 
 test "joining a crowded night harms no job, and leaves no needless work" (
   seed: u32,
   picks: [u8; 10],
 ) {
-  check_joining(Model.of_night(seed, each(1, 3)), picks)
+  check_joining(scenes.night(seed, each(1, 3)), picks)
 }
 
 fn check_joining(model: Model, picks: [u8]) {

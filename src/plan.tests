@@ -1,5 +1,6 @@
 import ./fixtures { Request, jobs_of, manifest_of, workers_of }
-import ./plan_model { Model, Scene }
+import ./plan_model { Model }
+import ./scenes { Scene }
 
 type Memory = Int where 1 <= it <= 1500
 
@@ -39,7 +40,7 @@ test "two batches only repeat a step if they wouldn't fit together" (
 }
 
 test "a timed plan is the first plan, if that has no late job" (scene: Scene) {
-  model = Model.of(scene)
+  model = scenes.model_of(scene)
   first = model.first_plan()
   if model.score(first).0 == 0 {
     expect model.runs_of(Plan(model.jobs, model.workers, is_timed: true)) == first
@@ -47,7 +48,7 @@ test "a timed plan is the first plan, if that has no late job" (scene: Scene) {
 }
 
 test "a timed plan is no worse than the first plan, or than placing jobs alone" (scene: Scene) {
-  model = Model.of(scene)
+  model = scenes.model_of(scene)
   planned = Plan(model.jobs, model.workers, is_timed: true)
   runs = model.runs_of(planned)
   expect model.score(runs) <= model.score(model.first_plan())
@@ -59,7 +60,7 @@ test "a timed plan is no worse than the first plan, or than placing jobs alone" 
 }
 
 test "on one worker, no order of the jobs, each run alone, has fewer late" (seed: u32) {
-  var model = Model.of_night(seed, 1)
+  var model = scenes.night(seed, 1)
 
   // Sharing would often make up for a bad order, so this also tries jobs that can't share.
   if each(false, true) {
@@ -71,7 +72,7 @@ test "on one worker, no order of the jobs, each run alone, has fewer late" (seed
 }
 
 test "two timed batches only repeat a step if joining them would do harm" (scene: Scene) {
-  model = Model.of(scene)
+  model = scenes.model_of(scene)
   runs = model.runs_of(Plan(model.jobs, model.workers, is_timed: true))
   expect runs.all(run => not run.jobs.is_empty()) and model.has_no_harmless_join(runs)
 }
@@ -82,7 +83,7 @@ test "no batch runs a step just for outputs that another makes as soon" (
   seed: u32,
   fleet_size: FleetSize,
 ) {
-  model = Model.of_night(seed, fleet_size)
+  model = scenes.night(seed, fleet_size)
   runs = model.runs_of(Plan(model.jobs, model.workers, is_timed: each(false, true)))
   expect not model.has_needless_step(runs)
 }
@@ -91,7 +92,7 @@ test "a crowded night's plan keeps the rules on lateness and on joining" (
   seed: u32,
   fleet_size: FleetSize,
 ) {
-  model = Model.of_night(seed, fleet_size, job_count: 16)
+  model = scenes.night(seed, fleet_size, job_count: 16)
   runs = model.runs_of(Plan(model.jobs, model.workers, is_timed: true))
   expect model.score(runs) <= model.score(model.first_plan())
   expect model.score(runs) <= model.score(model.placed_alone())
@@ -99,7 +100,7 @@ test "a crowded night's plan keeps the rules on lateness and on joining" (
 }
 
 test "equal jobs never have their output made twice" (seed: u32, fleet_size: FleetSize) {
-  model = Model.of_night(seed, fleet_size)
+  model = scenes.night(seed, fleet_size)
   runs = model.runs_of(Plan(model.jobs, model.workers, is_timed: each(false, true)))
   expect not model.has_output_made_twice(runs)
 }
@@ -169,7 +170,7 @@ test "on ten workers, only films are late" {
 }
 
 test "the searches propose plans that pass the check" (scene: Scene) {
-  Model { jobs: requests, workers } = Model.of(scene)
+  Model { jobs: requests, workers } = scenes.model_of(scene)
   whole = Tree.of(requests)
   chosen = division.divide(whole, workers, each(Method.timed, :alone))
   own = bundle.of_each_job(whole)

@@ -1,6 +1,7 @@
 // Decoding the source takes 9.95 s, and encoding it 199.07 s.
 import ./fixtures { Request, SourceName, jobs_of, workers_of }
-import ./plan_model { Model, Scene }
+import ./plan_model
+import ./scenes { Scene }
 import ./tree { Tree }
 
 fn two_encodings(memories_mib: [Int]) -> Text {
@@ -191,7 +192,7 @@ fn clock_of(seconds: Int) -> Text {
 test "a timed plan's text gives the ends and the late jobs of the batches that it lists" (
   scene: Scene,
 ) {
-  model = Model.of(scene)
+  model = scenes.model_of(scene)
   if model.jobs.is_empty() { return }
   printed = render(Plan(model.jobs, model.workers, is_timed: true), model.workers)
   sections = printed.split_text("\n\n").list()

@@ -1,9 +1,10 @@
 import sim
-import ./plan_model { Model, Scene }
+import ./plan_model
+import ./scenes { Scene }
 import ./tree
 
 test "a join is allowed just if the model finds it harmless" (scene: Scene) {
-  model = Model.of(scene)
+  model = scenes.model_of(scene)
   whole = tree.Tree.of(model.jobs)
   chosen = division.divide(whole, model.workers, :alone)
   var planned = Schedule.of(chosen, bundle.of_each_job(whole), model.workers)
@@ -24,7 +25,7 @@ test "a join is allowed just if the model finds it harmless" (scene: Scene) {
 }
 
 test "a schedule is as late as the model finds it" (seed: u32) {
-  model = Model.of_night(seed, each(1, 3))
+  model = scenes.night(seed, each(1, 3))
   whole = tree.Tree.of(model.jobs)
   chosen = division.divide(whole, model.workers, :timed)
   Lateness { jobs, worst } =

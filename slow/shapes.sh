@@ -2,6 +2,7 @@
 # Times each way that jobs can overlap, on each kind of fleet. It takes some minutes, so run it by
 # hand, in an empty folder and with the built program's path in PROGRAM.
 set -eu
+. "$(dirname "$0")/../test/outputs_check.sh"
 . "$(dirname "$0")/../test/timed_check.sh"
 
 seconds=600 status=0

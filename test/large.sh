@@ -1,6 +1,7 @@
 #!/bin/sh
 # Runs the built program, $PROGRAM, on large inputs of each shape, and checks that no job is lost.
 set -eu
+. "$(dirname "$0")/outputs_check.sh"
 
 # Plans the jobs that the awk code in $3 prints, on 200 workers. There should be $2 of them.
 check() {
@@ -10,13 +11,7 @@ check() {
     '"$3"'
   }' > in
   "$PROGRAM" in > out
-
-  awk '$1 == "job" { print $2 }' in | sort > requested
-  awk '{ for (i = 1; i < NF; i++) if ($i == "=>") print $(i + 1) }' out | sort > planned
-  if [ "$(wc -l < planned)" -ne "$2" ] || ! cmp requested planned; then
-    echo "$1: the plan's outputs aren't the requested ones"
-    exit 1
-  fi
+  check_outputs "$1" "$2"
 }
 
 check "a catalog" 100000 'for (i = 0; i < 100000; i++)

@@ -1,6 +1,7 @@
 #!/bin/sh
 # Runs the built program, $PROGRAM, on 100,000 jobs whose due times force cuts.
 set -eu
+. "$(dirname "$0")/outputs_check.sh"
 . "$(dirname "$0")/timed_check.sh"
 
 workers=200 fleet='"memory=" (i ? 2 : 32) "GiB,cores=" (1 + i % 4)' seconds=7200

@@ -1,7 +1,7 @@
 # Plans 100,000 jobs with the built program, $PROGRAM, which has to take ten seconds of CPU time at
 # most, list every job and exit with $2. Each job has the source number $3 and the options $4, and
 # each of the $workers workers has the options $fleet. Those are awk expressions of its number, i.
-# Each source is $seconds long.
+# Each source is $seconds long. A script has to load outputs_check.sh too.
 check() {
   awk 'BEGIN {
     for (i = 0; i < '"$workers"'; i++) print "worker w" i " " '"$fleet"'
@@ -18,10 +18,5 @@ check() {
     return 1
   fi
 
-  awk '$1 == "job" { print $2 }' in | sort > requested
-  awk '{ for (i = 1; i < NF; i++) if ($i == "=>") print $(i + 1) }' out | sort > planned
-  if ! cmp requested planned; then
-    echo "$1: the plan's outputs aren't the requested ones"
-    return 1
-  fi
+  check_outputs "$1" 100000
 }

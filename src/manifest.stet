@@ -178,6 +178,11 @@ fn read_worker(name: Str, text: Str) -> Worker {
   given = split_known(text, WorkerKey.all, key => key.name)
   memory = only_one(given, :memory, "memory")
   memory_mib = memory.parse_value("1MiB or more, such as 8GiB", parse_mebibytes)
+  prove is_written(memory, "memory", text)
+  prove every option in given {
+    if option.key == :cores { is_written(option, "cores", text) }
+  }
+
   proof each_worker_option_has_one_key(given)
   Worker { name, memory_mib, stated_cores: read_cores(given) }
 }
@@ -215,7 +220,11 @@ fn read_source(name: Str, text: Str) -> Source {
   rate = steps.read_rate(only_one(given, :fps, "fps"))
   seconds = only_one(given, :seconds, "seconds")
     .parse_value("a whole number from 1 to 1000000000", n => Seconds.of(try n.parse_digits(10)))
-  proof each_option_has_one_key(given)
+  prove every option in given {
+    option.key is some(key) and is_written(option, key.name, text)
+  }
+
+  proof each_source_option_has_one_key(given)
   Source { name, size, rate, seconds, due: read_due(given, :due) }
 }
 
@@ -259,10 +268,6 @@ fn read_largest(given: [Option<JobKey>]) -> FrameSize? {
 fn read_due<K: Equal + Copy>(given: [Option<K>], key: K) -> Due? {
   claim if succeeds {
     given.count(each => each.key == key) == if result is none { 0 } else { 1 }
-  }
-
-  claim if succeeds {
-    (result is not none) == any option in given { option.key == key }
   }
 
   claim if succeeds and result is some(seconds) {
@@ -336,45 +341,32 @@ fn look_up<K, T: Copy + Owned>(declared: Map<Text, T>, option: Option<K>) -> T {
   option.parse_value<T>("a name that a valid line above declares", name => declared.get(name))
 }
 
+// This is at_most_one for a key that's required. It has one message for both mistakes.
 fn only_one<K: Equal + Copy>(given: [Option<K>], key: K, name: Str) -> Option<K> {
-  claim if succeeds {
-    result.key == key and any each in given { identical(each, result) }
-  }
-
-  claim if succeeds {
-    every each in given {
-      if each.key == key { identical(each, result) }
-    }
-  }
-
   claim succeeds == (given.count(each => each.key == key) == 1)
+  claim if succeeds { is_alone_with_key(result, given, key) }
 
-  [option] = given.filter(each => each.key == key)
-    else fail Mistake { message: "{name} has to be given exactly once" }
-
-  option
+  stated = at_most_one(given, key, name) catch Mistake(_) { none }
+  stated else fail Mistake { message: "{name} has to be given exactly once" }
 }
 
 fn at_most_one<K: Equal + Copy>(given: [Option<K>], key: K, name: Str) -> Option<K>? {
-  claim if succeeds and result is some(option) {
-    option.key == key and any each in given { identical(each, option) }
-  }
-
-  claim if succeeds {
-    every each in given {
-      if each.key == key { result is some(option) and identical(each, option) }
-    }
-  }
-
+  claim succeeds == (given.count(each => each.key == key) <= 1)
+  claim if succeeds and result is some(option) { is_alone_with_key(option, given, key) }
   claim if succeeds {
     given.count(each => each.key == key) == if result is none { 0 } else { 1 }
   }
 
-  claim succeeds == (given.count(each => each.key == key) <= 1)
-
   stated = given.filter(each => each.key == key)
   if stated.size > 1 { fail Mistake { message: "{name} can only be given once" } }
   stated.first()
+}
+
+// Whether `option` was given with this key, and no other was.
+spec fn is_alone_with_key<K: Equal + Copy>(option: Option<K>, given: [Option<K>], key: K) -> Bool {
+  option.key == key and (any each in given { identical(each, option) }) and every each in given {
+    if each.key == key { identical(each, option) }
+  }
 }
 
 fn split_steps(text: Str) -> List<Option<JobKey>> {

@@ -294,7 +294,7 @@ pub spec fn has_line_break(text: [u8]) -> Bool {
   any char in utf8_chars(text) { char is 0x0a..=0x0d | 0x85 | 0x2028 | 0x2029 }
 }
 
-spec fn value_for(option: [u8], key: [u8]) -> [u8]? {
+pub spec fn value_for(option: [u8], key: [u8]) -> [u8]? {
   (name, value) = option.cut('=')
   if name == key { value } else { none }
 }

@@ -71,20 +71,14 @@ pub fn Plan.new(requests: [Job], workers: [Worker], is_timed: Bool = false) -> P
     every batch in result.batches { workers.has(batch.worker) }
   }
 
-  // A timed plan is never worse than the first plan, or than placing every job alone.
+  // A timed plan is never worse than the first plan, or than placing every job alone. So sharing
+  // never costs a due time, since any late job is worse than none.
   claim if succeeds and is_timed {
     if by_method(requests, workers, :timed) returns first { is_no_worse(result.late, first.late) }
   }
 
   claim if succeeds and is_timed {
     if by_method(requests, workers, :alone) returns alone { is_no_worse(result.late, alone.late) }
-  }
-
-  // Sharing never costs a due time.
-  claim if succeeds and is_timed {
-    if by_method(requests, workers, :alone) returns alone {
-      result.late.is_empty() or not alone.late.is_empty()
-    }
   }
 
   first = by_method(requests, workers, if is_timed { :timed } else { :untimed })

@@ -19,13 +19,18 @@ spec fn has_right_key(option: Option<JobKey>) -> Bool {
   }
 }
 
+// Whether an option is one of those in `text`, where it has this key and its own value.
+spec fn is_written<K>(option: Option<K>, key: Str, text: Str) -> Bool {
+  any written in text.bytes.parts(',') { notation.value_for(written, key) == option.value }
+}
+
 proof fn each_worker_option_has_one_key(given: [Option<WorkerKey>]) {
   require every option in given { option.key is not none }
   claim given.size
     == given.count(each => each.key == :memory) + given.count(each => each.key == :cores)
 }
 
-proof fn each_option_has_one_key(given: [Option<SourceKey>]) {
+proof fn each_source_option_has_one_key(given: [Option<SourceKey>]) {
   require every option in given { option.key is not none }
   claim given.size
     == given.count(each => each.key == :size)

@@ -1,6 +1,5 @@
 // Some jobs that run as one batch, in a form that's quick to join with another.
 import ./due { Due }
-import ./elapsed { Elapsed }
 import ./estimate { Cost, Nanoseconds, add_time }
 import ./tree { Tree }
 
@@ -57,10 +56,6 @@ fn find_forks(tree: Tree) -> List<Bool> {
   }
 
   is_fork
-}
-
-pub fn Bundle.is_late_at(self, end: Elapsed) -> Bool {
-  @due is some(due) and end.cpu_ns > elapsed.work_by(due, end.cores)
 }
 
 // The cost of the steps that `other` would add.

@@ -5,6 +5,7 @@ import ./division { Division }
 import ./elapsed { Elapsed }
 import ./estimate { Cost, Nanoseconds, add_time }
 import ./jobs { Worker }
+import ./lateness { is_late }
 import ./schedule { Schedule, Slot }
 import ./soonest
 import ./tree { Tree }
@@ -162,7 +163,7 @@ fn Filler.add_on_time(edit self, job: Bundle, edit loads: [Nanoseconds]) -> Size
 
   if @share(job, edit loads) is some(host) { return host }
   (worker, end) = try soonest.choose_worker(@planned.workers, loads, job.cost)
-  if job.is_late_at(end) { none } else { @start(job, worker, edit loads) }
+  if is_late(job.due, end) { none } else { @start(job, worker, edit loads) }
 }
 
 // Adds a job to a batch that has room for it, if its worker would then be done by `limit`, and

@@ -6,6 +6,7 @@ import ./elapsed { Elapsed }
 import ./estimate { Cost, Nanoseconds, add_time }
 import ./jobs { Worker }
 import ./lane { Lane, Span }
+import ./lateness { Lateness, is_late }
 import ./sieve { Opening }
 
 // A batch's place. It stays there, empty, if the batch's jobs move to others.
@@ -81,7 +82,7 @@ pub fn Schedule.can_join(self, host: Slot, guest: Slot) -> Bool {
   if extra.cpu_ns > queue.slack(host.position, delayed_until) { return false }
 
   end = @end_with(host, extra)
-  not guest.bundle.is_late_at(end) or not @end_of(guest).is_less_than(end)
+  not is_late(guest.bundle.due, end) or not @end_of(guest).is_less_than(end)
 }
 
 pub fn Schedule.join(edit self, host: Size, guest: Size) {
@@ -128,30 +129,16 @@ pub fn Schedule.work(self) -> Nanoseconds {
   estimate.sum(@slots.map(slot => slot.bundle.cost)).cpu_ns
 }
 
-// How many jobs are late, and the worst lateness.
-pub data Lateness { jobs: Int, worst: Elapsed }
-
-pub fn Lateness.is_less_than(self, other: Lateness) -> Bool {
-  if @jobs != other.jobs { @jobs < other.jobs } else { @worst.is_less_than(other.worst) }
-}
-
 pub fn Schedule.lateness(self) -> Lateness {
   var delays = List<Elapsed>()
   for slot in @slots {
     end = @end_of(slot)
-    for _, stated in slot.bundle.jobs {
-      due = stated else continue
-      excess_ns = end.cpu_ns - elapsed.work_by(due, end.cores)
-      if excess_ns > 0 { delays.push(Elapsed { cpu_ns: excess_ns, cores: end.cores }) }
+    for _, due in slot.bundle.jobs {
+      if lateness.delay(due, end) is some(delay) { delays.push(delay) }
     }
   }
 
-  var worst = Elapsed { cpu_ns: 0, cores: 1 }
-  for delay in delays {
-    if worst.is_less_than(delay) { worst = delay }
-  }
-
-  Lateness { jobs: delays.size, worst }
+  Lateness.of(delays)
 }
 
 // What can be added to a batch without harm to it or to its worker's later batches.
@@ -189,7 +176,7 @@ pub fn Schedule.latest_end_for(self, slot: Slot) -> Elapsed? {
 
   due = try slot.bundle.due
   end = @end_of(slot)
-  if slot.bundle.is_late_at(end) { return end }
+  if is_late(due, end) { return end }
   Elapsed { cpu_ns: elapsed.work_by(due, 1), cores: 1 }
 }
 

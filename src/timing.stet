@@ -4,12 +4,12 @@ import ./due { Due }
 import ./elapsed { Elapsed }
 import ./estimate { Nanoseconds }
 import ./jobs { Job }
+import ./lateness { Lateness, is_late }
 import ./plan { Batch }
 
 part proofs/timing
 
-pub data LateJob { name: Text, due: Due, ready: Elapsed }
-  where ready.cpu_ns > elapsed.work_by(due, ready.cores)
+pub data LateJob { name: Text, due: Due, ready: Elapsed } where is_late(due, ready)
 
 // Each worker runs its batches back to back, so a batch ends when its worker's cores have done its
 // steps and those of the worker's earlier batches.
@@ -60,7 +60,7 @@ pub fn find_late(requests: [Job], ready: [Elapsed]) -> List<LateJob> {
 
   var late = List<LateJob>()
   for at, job in requests {
-    if job.due is some(due) and ready[at].cpu_ns > elapsed.work_by(due, ready[at].cores) {
+    if job.due is some(due) and is_late(due, ready[at]) {
       late.push(LateJob { name: job.name, due, ready: ready[at] })
     }
   }
@@ -85,29 +85,19 @@ pub fn is_worse(a: [LateJob], b: [LateJob]) -> Bool {
   claim result == not is_no_worse(a, b)
   claim if result { is_no_worse(b, a) }
 
-  if a.size != b.size { return a.size > b.size }
-
-  worst_a = worst_lateness(a)
-  worst_b = worst_lateness(b)
-  worst_b.is_less_than(worst_a)
+  lateness_of(b).is_less_than(lateness_of(a))
 }
 
-fn worst_lateness(late: [LateJob]) -> Elapsed {
-  claim every job in late { is_within(job, result) }
+fn lateness_of(late: [LateJob]) -> Lateness {
+  claim result.jobs == late.size
+  claim every job in late { is_within(job, result.worst) }
   claim if late.is_empty() {
-    result.cpu_ns == 0
+    result.worst.cpu_ns == 0
   } else {
     any job in late {
-      result.cpu_ns == excess_ns(job) and result.cores == job.ready.cores
+      result.worst.cpu_ns == excess_ns(job) and result.worst.cores == job.ready.cores
     }
   }
 
-  var worst = Elapsed { cpu_ns: 0, cores: 1 }
-  for job in late {
-    cores = job.ready.cores
-    lateness = Elapsed { cpu_ns: job.ready.cpu_ns - elapsed.work_by(job.due, cores), cores }
-    if worst.is_less_than(lateness) { worst = lateness }
-  }
-
-  worst
+  Lateness.of(late.map(job => lateness.delay(job.due, job.ready) else panic("the job is late")))
 }

@@ -1,4 +1,5 @@
 import ./scenes
+import ./workload { Workload }
 
 type Job = Int where 0 <= it < 10
 
@@ -7,14 +8,15 @@ test "a bundle has the cost and the due time of the jobs that are left in it" (
   changes: List<Job>,
 ) {
   model = scenes.night(seed, 1)
-  own = of_each_job(Tree.of(model.jobs))
+  paths = Workload.of(model.jobs).paths
   var batch = Bundle.empty(), members = List<Size>()
   for job in changes {
     if members.has(job) {
-      batch.release(own[job])
+      batch.release(job)
       members.retain(member => member != job)
     } else {
-      var joined = copy own[job]
+      var joined = Bundle.empty()
+      joined.add(paths[job])
       joined.absorb(batch)
       batch = joined
       members.push(job)

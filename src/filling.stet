@@ -8,7 +8,7 @@ import ./jobs { Worker }
 import ./lateness { is_late }
 import ./schedule { Schedule, Slot }
 import ./soonest
-import ./tree { Tree }
+import ./workload { JobPath, Workload }
 
 // Which job is late, if there's no time for the next one.
 pub type Loser =
@@ -16,7 +16,7 @@ pub type Loser =
   | longest  // the longest so far, by its time alone
 
 // Takes the jobs as `in_order` gives them. Returns none if one fits on no worker.
-pub fn fill(jobs: [Bundle], workers: [Worker], loser: Loser) -> List<Slot>? {
+pub fn fill(jobs: [Frozen<JobPath>], workers: [Worker], loser: Loser) -> List<Slot>? {
   dated_count = jobs.partition_point(job => job.due is not none)
   var loads = List<Nanoseconds>.filled(workers.size, 0)
   var on_time = Filler(workers)
@@ -27,7 +27,7 @@ pub fn fill(jobs: [Bundle], workers: [Worker], loser: Loser) -> List<Slot>? {
   var late = Filler(workers)
   even_end = end_if_spread(missed, workers, loads)
   for edit job in missed {
-    job.due = none
+    job.edit_value(path => { path.due = none })
     (worker, end) = try soonest.choose_worker(workers, loads, job.cost)
     limit = if end.is_less_than(even_end) { even_end } else { end }
     if late.share(job, edit loads, limit) is none { late.start(job, worker, edit loads) }
@@ -49,7 +49,7 @@ pub fn fill(jobs: [Bundle], workers: [Worker], loser: Loser) -> List<Slot>? {
 // runs alone. Sharing only frees time, so this keeps at least as many on time.
 fn fill_on_time(
   edit filler: Filler,
-  jobs: [Bundle],
+  jobs: [Frozen<JobPath>],
   edit loads: [Nanoseconds],
   loser: Loser,
 ) -> List<Size> {
@@ -70,7 +70,7 @@ fn fill_on_time(
       decreases placed.sum(heap => heap.size)
 
       longer = pop_longer(edit placed, filler.planned.workers, job.cost) else break
-      filler.withdraw(jobs[longer.job], longer.host, edit loads)
+      filler.withdraw(jobs[longer.job].job, longer.host, edit loads)
       missed.push(longer.job)
       host = filler.add_on_time(job, edit loads)
     }
@@ -114,17 +114,18 @@ fn pop_longer(edit placed: [Heap<Placed>], workers: [Worker], cost: Cost) -> Pla
   placed[try chosen].pop(is_longer)
 }
 
-// Returns the bundles in `own` by urgency. Jobs that are due together keep the first plan's order
+// Returns the jobs by urgency. Jobs that are due together keep the first plan's order
 // of batches. Within one, they follow its tree, longest step first, so that those that share the
 // most are neighbors.
-pub fn in_order(first: Division, tree: Tree, own: [Bundle]) -> List<Bundle> {
-  proved require first.batch_of_job.size == tree.outputs.size and own.size == tree.outputs.size
+pub fn in_order(first: Division, workload: Workload) -> List<Frozen<JobPath>> {
+  proved require first.batch_of_job.size == workload.paths.size
 
+  tree = workload.tree
   costs = estimate.node_costs(tree)
-  var ranked = List<((Int, Size, List<(i128, Size)>), Bundle)>()
-  for at, job in own {
-    path = tree.path_to(tree.outputs[at].node).map(node => (-costs[node].cpu_ns, node))
-    ranked.push(((job.due else Int.max_value(), first.batch_of_job[at], path), job))
+  var ranked = List<((Int, Size, List<(i128, Size)>), Frozen<JobPath>)>()
+  for at, job in workload.paths {
+    steps = tree.path_to(tree.outputs[at].node).map(node => (-costs[node].cpu_ns, node))
+    ranked.push(((job.due else Int.max_value(), first.batch_of_job[at], steps), job))
   }
 
   ranked.sort_with((a, b) => a.0 < b.0)
@@ -132,7 +133,7 @@ pub fn in_order(first: Division, tree: Tree, own: [Bundle]) -> List<Bundle> {
 }
 
 // When the fleet would end, if these jobs shared nothing and all work were spread over every core.
-fn end_if_spread(added: [Bundle], workers: [Worker], loads: [Nanoseconds]) -> Elapsed {
+fn end_if_spread(added: [Frozen<JobPath>], workers: [Worker], loads: [Nanoseconds]) -> Elapsed {
   var work = estimate.sum(added.map(job => job.cost)).cpu_ns
   for load in loads { work = add_time(work, load) }
   cores = workers.sum(worker => i128(worker.cores()))
@@ -156,7 +157,7 @@ fn Filler.new(workers: [Worker]) -> Filler {
 }
 
 // Returns the job's batch, or none if it would be late.
-fn Filler.add_on_time(edit self, job: Bundle, edit loads: [Nanoseconds]) -> Size? {
+fn Filler.add_on_time(edit self, job: Frozen<JobPath>, edit loads: [Nanoseconds]) -> Size? {
   proved require loads.size == @planned.workers.size
   claim @planned.workers == old @planned.workers and @planned.slots.size >= old @planned.slots.size
   claim if result is some(host) { host < @planned.slots.size }
@@ -170,7 +171,7 @@ fn Filler.add_on_time(edit self, job: Bundle, edit loads: [Nanoseconds]) -> Size
 // returns that batch. The job is as punctual as it, since its jobs were due no later.
 fn Filler.share(
   edit self,
-  job: Bundle,
+  job: Frozen<JobPath>,
   edit loads: [Nanoseconds],
   limit: Elapsed? = none,
 ) -> Size? {
@@ -187,7 +188,7 @@ fn Filler.share(
   for _, at in reverse hosts {
     host = @planned.slots[at]
     worker = host.worker
-    extra = host.bundle.extra_for(job)
+    extra = host.bundle.extra_for(job.steps)
     end = Elapsed {
       cpu_ns: add_time(loads[worker], extra.cpu_ns),
       cores: @planned.workers[worker].cores(),
@@ -206,16 +207,23 @@ fn Filler.share(
   none
 }
 
-fn Filler.start(edit self, job: Bundle, worker: Size, edit loads: [Nanoseconds]) -> ignorable Size {
+fn Filler.start(
+  edit self,
+  job: Frozen<JobPath>,
+  worker: Size,
+  edit loads: [Nanoseconds],
+) -> ignorable Size {
   proved require worker < loads.size and loads.size == @planned.workers.size
 
   loads[worker] = add_time(loads[worker], job.cost.cpu_ns)
-  @planned.append(worker, job)
+  var batch = Bundle.empty()
+  batch.add(job)
+  @planned.append(worker, batch)
   for node, _ in job.steps { @last_user[node] = @planned.slots.size - 1 }
   @planned.slots.size - 1
 }
 
-fn Filler.withdraw(edit self, job: Bundle, host: Size, edit loads: [Nanoseconds]) {
+fn Filler.withdraw(edit self, job: Size, host: Size, edit loads: [Nanoseconds]) {
   proved require host < @planned.slots.size and loads.size == @planned.workers.size
 
   @planned.take_from(host, job)

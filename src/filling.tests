@@ -3,10 +3,10 @@ import ./fixtures { fleet_of, jobs_of }
 
 // Returns each worker's batches in the order that they run, as in "0 1 | 2".
 fn filled(option_strings: [Text], fleet: [(Int, Int)], loser: Loser = :next) -> List<Text> {
-  whole = Tree.of(jobs_of(option_strings))
+  workload = Workload.of(jobs_of(option_strings))
   workers = fleet_of(fleet)
-  first = division.divide(whole, workers, :timed)
-  by_urgency = in_order(first, whole, bundle.of_each_job(whole))
+  first = division.divide(workload.tree, workers, :timed)
+  by_urgency = in_order(first, workload)
   slots = fill(by_urgency, workers, loser) else panic("each job fits")
   List.filled_by(workers.size, worker => {
     own = slots.filter(slot => slot.worker == worker and not slot.is_empty())

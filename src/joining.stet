@@ -4,12 +4,11 @@ import ./estimate { Cost }
 import ./listing
 import ./schedule { Schedule }
 import ./sieve { Guest, Needs, Opening, Sieve }
-import ./tree { Tree }
+import ./workload { Workload }
 
 // Relists outputs and joins batches that repeat a step, until no step is needless and every join
-// that's left would do harm. `own` has a bundle for each of the tree's jobs.
-pub fn join_harmless(take planned: Schedule, tree: Tree, own: [Bundle]) -> Schedule {
-  proved require own.size == tree.outputs.size
+// that's left would do harm.
+pub fn join_harmless(take planned: Schedule, workload: Workload) -> Schedule {
   claim never panics except [Cost.plus]
 
   var families = Map<Size, List<Size>>()
@@ -28,7 +27,7 @@ pub fn join_harmless(take planned: Schedule, tree: Tree, own: [Bundle]) -> Sched
 
     decreases work
 
-    listing.list_earliest(edit planned, own, tree)
+    listing.list_earliest(edit planned, workload)
     for _, family in families { join_within(edit planned, family) }
 
     left = planned.work()

@@ -6,9 +6,8 @@ import ./scenes { Scene }
 import ./schedule { Slot }
 
 fn slots_after_joining(chosen: Division, requests: [Job], workers: [Worker]) -> List<Slot> {
-  whole = Tree.of(requests)
-  own = bundle.of_each_job(whole)
-  join_harmless(Schedule.of(chosen, own, workers), whole, own).slots
+  workload = Workload.of(requests)
+  join_harmless(Schedule.of(chosen, workload, workers), workload).slots
 }
 
 test "joining any plan harms no job, and leaves no harmless join" (scene: Scene, picks: List<u8>) {
@@ -97,5 +96,5 @@ test "a late job isn't relisted where that would stop its whole batch from joini
     jobs_of(["source=a,h264=1M,due=1h", "source=a,h264=1M,due=1s", "source=a,h264=2M,due=1s"])
   chosen = Division { batch_of_job: [0, 1, 1], worker_of_batch: [0, 0] }
   slots = slots_after_joining(chosen, requests, workers_of([1000]))
-  expect slots.map(slot => slot.bundle.jobs.keys()) == [[0, 1, 2], []]
+  expect slots.map(slot => slot.bundle.jobs.keys().sorted()) == [[0, 1, 2], []]
 }

@@ -1,25 +1,23 @@
 // Lists each job in the first batch to end that makes its output, even as a step toward another.
 // That adds no step to any batch, so no job is ready later and no worker needs more memory.
-import ./bundle { Bundle }
 import ./elapsed { Elapsed }
 import ./estimate
 import ./schedule { Schedule }
 import ./tree { Tree }
+import ./workload { Workload }
 
 // A batch that has some step, and whether it needs that step for later ones.
 data Maker { at: Size, goes_on: Bool }
 
-// `own` has a bundle for each of the tree's jobs. This goes by the ends as they are now, so it
-// needs another call if it saves any work.
-pub fn list_earliest(edit planned: Schedule, own: [Bundle], tree: Tree) {
-  proved require own.size == tree.outputs.size
+// This goes by the ends as they are now, so it needs another call if it saves any work.
+pub fn list_earliest(edit planned: Schedule, workload: Workload) {
   claim planned.slots.size == old planned.slots.size
   claim never panics except [estimate.Cost.plus]
 
   listed_in = planned.batch_of_each_job()
-  makers = best_makers(tree, listed_in, planned.slots.map(slot => planned.end_of(slot)))
+  makers = best_makers(workload.tree, listed_in, planned.slots.map(slot => planned.end_of(slot)))
   var moves = List<(Size, Size, Size)>()
-  for job, output in tree.outputs {
+  for job, output in workload.tree.outputs {
     if listed_in.get(job) is some(from)
         and makers[output.node] is some(maker)
         and maker.at != from {
@@ -28,10 +26,10 @@ pub fn list_earliest(edit planned: Schedule, own: [Bundle], tree: Tree) {
   }
 
   // The most urgent move last, so that a batch's due time seldom has to be found again.
-  moves.sort_by(((job, _, _)) => own[job].due else Int.max_value())
+  moves.sort_by(((job, _, _)) => workload.paths[job].due else Int.max_value())
   for _, (job, from, to) in reverse moves {
-    planned.add_to(to, own[job])
-    planned.take_from(from, own[job])
+    planned.add_to(to, workload.paths[job])
+    planned.take_from(from, job)
   }
 }
 

@@ -4,11 +4,10 @@ import ./fixtures { jobs_of, workers_of }
 
 // Takes each job's batch and options, and returns each batch's jobs. Each has a worker of its own.
 fn relisted(placed: [(Size, Text)]) -> List<List<Size>> {
-  whole = Tree.of(jobs_of(placed.map(job => job.1)))
-  own = bundle.of_each_job(whole)
+  workload = Workload.of(jobs_of(placed.map(job => job.1)))
   chosen = Division { batch_of_job: placed.map(job => job.0), worker_of_batch: [0, 1] }
-  var planned = Schedule.of(chosen, own, workers_of([1000, 1000]))
-  list_earliest(edit planned, own, whole)
+  var planned = Schedule.of(chosen, workload, workers_of([1000, 1000]))
+  list_earliest(edit planned, workload)
   planned.slots.map(slot => slot.bundle.jobs.keys().sorted())
 }
 

@@ -1,5 +1,4 @@
 // The plan that's printed: batches, each of which is a tree of steps for one worker.
-import ./bundle
 import ./cost_model { fits_on_some, tree_memory }
 import ./division { Division, Method, jobs_in }
 import ./elapsed { Elapsed }
@@ -11,6 +10,7 @@ import ./jobs { Job, Worker }
 import ./schedule { Slot }
 import ./timing { LateJob, are_ends_of, is_no_worse, report_of }
 import ./tree { Tree }
+import ./workload { Workload }
 
 // A worker runs its batches one at a time.
 pub data Batch { worker: Worker, tree: Tree }
@@ -84,9 +84,8 @@ pub fn Plan.new(requests: [Job], workers: [Worker], is_timed: Bool = false) -> P
   first = by_method(requests, workers, if is_timed { :timed } else { :untimed })
   if not is_timed or first.late.is_empty() { return first }
 
-  whole = Tree.of(requests)
-  own = bundle.of_each_job(whole)
-  by_urgency = filling.in_order(first.chosen, whole, own)
+  workload = Workload.of(requests)
+  by_urgency = filling.in_order(first.chosen, workload)
   refilled = filling.fill(by_urgency, workers, :next)
   var best = first
   if refilled is some(slots) and checked(requests, workers, slots) is some(cut) {
@@ -95,7 +94,7 @@ pub fn Plan.new(requests: [Job], workers: [Worker], is_timed: Bool = false) -> P
 
   if not best.late.is_empty() { best = less_late(best, by_method(requests, workers, :alone)) }
 
-  finished = finishing.finish(best.chosen, whole, own, by_urgency, workers)
+  finished = finishing.finish(best.chosen, workload, by_urgency, workers)
   shared = checked(requests, workers, finished) else return best
   less_late(shared, best)
 }

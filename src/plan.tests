@@ -1,6 +1,7 @@
 import ./fixtures { Request, jobs_of, manifest_of, workers_of }
 import ./plan_model { Model }
 import ./scenes { Scene }
+import ./schedule { Schedule }
 
 type Memory = Int where 1 <= it <= 1500
 
@@ -114,16 +115,18 @@ test "an output is listed once, even if a later batch needs its steps anyway" {
 
 test "a proposal is refused if it loses a job, invents a worker or overloads one" {
   requests = jobs_of(["source=a,h264=1M", "source=a,h264=2M"])
-  own = bundle.of_each_job(Tree.of(requests))
-  apart = own.map(one => Slot { bundle: one, worker: 0, position: 0 })
+  workload = Workload.of(requests)
+  workers = workers_of([451])
+  apart =
+    Schedule.of(Division { batch_of_job: [0, 1], worker_of_batch: [0, 0] }, workload, workers).slots
   expect checked(requests, workers_of([451]), apart) is not none
   expect checked(requests, workers_of([451]), apart[1..]) is none
   expect checked(requests, [], apart) is none
 
-  var together = copy apart[0]
-  together.bundle.absorb(own[1])
-  expect checked(requests, workers_of([452]), [together]) is not none
-  expect checked(requests, workers_of([451]), [together]) is none
+  together =
+    Schedule.of(Division { batch_of_job: [0, 0], worker_of_batch: [0] }, workload, workers).slots
+  expect checked(requests, workers_of([452]), together) is not none
+  expect checked(requests, workers_of([451]), together) is none
 }
 
 test "ten films are on time on one large worker and eight small ones" {
@@ -171,12 +174,11 @@ test "on ten workers, only films are late" {
 
 test "the searches propose plans that pass the check" (scene: Scene) {
   Model { jobs: requests, workers } = scenes.model_of(scene)
-  whole = Tree.of(requests)
-  chosen = division.divide(whole, workers, each(Method.timed, :alone))
-  own = bundle.of_each_job(whole)
-  by_urgency = filling.in_order(chosen, whole, own)
+  workload = Workload.of(requests)
+  chosen = division.divide(workload.tree, workers, each(Method.timed, :alone))
+  by_urgency = filling.in_order(chosen, workload)
   cut = filling.fill(by_urgency, workers, each(filling.Loser.all)) else panic("each job fits")
   expect checked(requests, workers, cut) is not none
-  expect checked(requests, workers, finishing.finish(chosen, whole, own, by_urgency, workers))
+  expect checked(requests, workers, finishing.finish(chosen, workload, by_urgency, workers))
     is not none
 }

@@ -8,6 +8,7 @@ import ./jobs { Worker }
 import ./lane { Lane, Span }
 import ./lateness { Lateness, is_late }
 import ./sieve { Opening }
+import ./workload { JobPath, Workload }
 
 // A batch's place. It stays there, empty, if the batch's jobs move to others.
 pub data Slot { bundle: Bundle, worker: Size, position: Size }
@@ -41,12 +42,11 @@ pub fn Schedule.new(workers: [Worker]) -> Schedule {
   Schedule { workers, slots: [], lanes: List.filled(workers.size, Lane()) }
 }
 
-// `own` has a bundle for each job.
-pub fn Schedule.of(chosen: Division, own: [Bundle], workers: [Worker]) -> Schedule {
-  proved require chosen.is_complete(own.size, workers.size)
+pub fn Schedule.of(chosen: Division, workload: Workload, workers: [Worker]) -> Schedule {
+  proved require chosen.is_complete(workload.paths.size, workers.size)
 
   var batches = List.filled(chosen.worker_of_batch.size, Bundle.empty())
-  for job, one in own { batches[chosen.batch_of_job[job]].absorb(one) }
+  for job, path in workload.paths { batches[chosen.batch_of_job[job]].add(path) }
 
   var built = Schedule(workers)
   for at, batch in take batches { built.append(chosen.worker_of_batch[at], batch) }
@@ -65,7 +65,7 @@ pub fn Schedule.append(edit self, worker: Size, take batch: Bundle) {
 pub fn Schedule.can_join(self, host: Slot, guest: Slot) -> Bool {
   proved require host.worker < @workers.size and guest.worker < @workers.size
 
-  extra = host.bundle.extra_for(guest.bundle)
+  extra = host.bundle.extra_for(guest.bundle.steps)
   if host.bundle.cost.plus(extra).memory_mib > @workers[host.worker].memory_mib { return false }
 
   queue = @lanes[host.worker]
@@ -73,7 +73,7 @@ pub fn Schedule.can_join(self, host: Slot, guest: Slot) -> Bool {
     // Only the guest's jobs are delayed, by the batches between and the steps that they didn't
     // need.
     between = queue.between(guest.position + 1, host.position).work
-    wait = add_time(between, guest.bundle.extra_for(host.bundle).cpu_ns)
+    wait = add_time(between, guest.bundle.extra_for(host.bundle.steps).cpu_ns)
     return wait <= queue.slack(guest.position, guest.position + 1)
   }
 
@@ -90,21 +90,21 @@ pub fn Schedule.join(edit self, host: Size, guest: Size) {
 
   moved = replace(edit @slots[guest].bundle, Bundle.empty())
   @update_lane(guest)
-  @add_to(host, moved)
-}
-
-pub fn Schedule.add_to(edit self, host: Size, added: Bundle) {
-  proved require host < @slots.size
-
-  @slots[host].bundle.absorb(added)
+  @slots[host].bundle.absorb(moved)
   @update_lane(host)
 }
 
-// Takes out one job, given by its own bundle.
-pub fn Schedule.take_from(edit self, host: Size, own: Bundle) {
+pub fn Schedule.add_to(edit self, host: Size, path: Frozen<JobPath>) {
   proved require host < @slots.size
 
-  @slots[host].bundle.release(own)
+  @slots[host].bundle.add(path)
+  @update_lane(host)
+}
+
+pub fn Schedule.take_from(edit self, host: Size, job: Size) {
+  proved require host < @slots.size
+
+  @slots[host].bundle.release(job)
   @update_lane(host)
 }
 
@@ -133,8 +133,8 @@ pub fn Schedule.lateness(self) -> Lateness {
   var delays = List<Elapsed>()
   for slot in @slots {
     end = @end_of(slot)
-    for _, due in slot.bundle.jobs {
-      if lateness.delay(due, end) is some(delay) { delays.push(delay) }
+    for _, path in slot.bundle.jobs {
+      if lateness.delay(path.due, end) is some(delay) { delays.push(delay) }
     }
   }
 

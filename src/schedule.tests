@@ -1,13 +1,12 @@
 import sim
 import ./plan_model
 import ./scenes { Scene }
-import ./tree
 
 test "a join is allowed just if the model finds it harmless" (scene: Scene) {
   model = scenes.model_of(scene)
-  whole = tree.Tree.of(model.jobs)
-  chosen = division.divide(whole, model.workers, :alone)
-  var planned = Schedule.of(chosen, bundle.of_each_job(whole), model.workers)
+  workload = Workload.of(model.jobs)
+  chosen = division.divide(workload.tree, model.workers, :alone)
+  var planned = Schedule.of(chosen, workload, model.workers)
   var runs = model.placed_alone()
   for host in 0..runs.size {
     for guest in 0..runs.size {
@@ -26,10 +25,9 @@ test "a join is allowed just if the model finds it harmless" (scene: Scene) {
 
 test "a schedule is as late as the model finds it" (seed: u32) {
   model = scenes.night(seed, each(1, 3))
-  whole = tree.Tree.of(model.jobs)
-  chosen = division.divide(whole, model.workers, :timed)
-  Lateness { jobs, worst } =
-    Schedule.of(chosen, bundle.of_each_job(whole), model.workers).lateness()
+  workload = Workload.of(model.jobs)
+  chosen = division.divide(workload.tree, model.workers, :timed)
+  Lateness { jobs, worst } = Schedule.of(chosen, workload, model.workers).lateness()
   worst_ticks = Int(worst.cpu_ns) * plan_model.ticks_per_ns / worst.cores
   expect (jobs, worst_ticks) == model.score(model.first_plan())
 }

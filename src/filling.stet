@@ -15,7 +15,7 @@ pub type Loser =
   | next     // that job
   | longest  // the longest so far, by its time alone
 
-// Takes the jobs as `in_order` gives them. Returns none if one fits on no worker.
+// Takes the jobs as `by_urgency` gives them. Returns none if one fits on no worker.
 pub fn fill(jobs: [Frozen<JobPath>], workers: [Worker], loser: Loser) -> List<Slot>? {
   dated_count = jobs.partition_point(job => job.due is not none)
   var loads = List<Nanoseconds>.filled(workers.size, 0)
@@ -117,7 +117,7 @@ fn pop_longer(edit placed: [Heap<Placed>], workers: [Worker], cost: Cost) -> Pla
 // Returns the jobs by urgency. Jobs that are due together keep the first plan's order
 // of batches. Within one, they follow its tree, longest step first, so that those that share the
 // most are neighbors.
-pub fn in_order(first: Division, workload: Workload) -> List<Frozen<JobPath>> {
+pub fn by_urgency(workload: Workload, first: Division) -> List<Frozen<JobPath>> {
   proved require first.batch_of_job.size == workload.paths.size
 
   tree = workload.tree

@@ -6,8 +6,7 @@ fn filled(option_strings: [Text], fleet: [(Int, Int)], loser: Loser = :next) -> 
   workload = Workload.of(jobs_of(option_strings))
   workers = fleet_of(fleet)
   first = division.divide(workload.tree, workers, :timed)
-  by_urgency = in_order(first, workload)
-  slots = fill(by_urgency, workers, loser) else panic("each job fits")
+  slots = fill(by_urgency(workload, first), workers, loser) else panic("each job fits")
   List.filled_by(workers.size, worker => {
     own = slots.filter(slot => slot.worker == worker and not slot.is_empty())
     own.map(slot => slot.bundle.jobs.map((job, _) => "{job}").join(" ")).join(" | ")

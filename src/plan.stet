@@ -4,13 +4,13 @@ import ./division { Division, Method, jobs_in }
 import ./elapsed { Elapsed }
 import ./estimate
 import ./filling
-import ./finishing
 import ./group_memory
 import ./jobs { Job, Worker }
-import ./schedule { Slot }
+import ./joining
+import ./schedule { Schedule, Slot }
 import ./timing { LateJob, are_ends_of, is_no_worse, report_of }
 import ./tree { Tree }
-import ./workload { Workload }
+import ./workload { JobPath, Workload }
 
 // A worker runs its batches one at a time.
 pub data Batch { worker: Worker, tree: Tree }
@@ -81,22 +81,46 @@ pub fn Plan.new(requests: [Job], workers: [Worker], is_timed: Bool = false) -> P
     if by_method(requests, workers, :alone) returns alone { is_no_worse(result.late, alone.late) }
   }
 
+  // These are the steps of "Due times" in README.md. Step 1 makes the first plan.
   first = by_method(requests, workers, if is_timed { :timed } else { :untimed })
   if not is_timed or first.late.is_empty() { return first }
 
+  // Step 2 tries filling batches by urgency, and placing every job alone.
   workload = Workload.of(requests)
-  by_urgency = filling.in_order(first.chosen, workload)
-  refilled = filling.fill(by_urgency, workers, :next)
+  by_urgency = filling.by_urgency(workload, first.chosen)
   var best = first
-  if refilled is some(slots) and checked(requests, workers, slots) is some(cut) {
+  if filling.fill(by_urgency, workers, :next) is some(slots)
+      and checked(requests, workers, slots) is some(cut) {
     best = less_late(best, cut)
   }
 
   if not best.late.is_empty() { best = less_late(best, by_method(requests, workers, :alone)) }
 
-  finished = finishing.finish(best.chosen, workload, by_urgency, workers)
-  shared = checked(requests, workers, finished) else return best
+  // Step 3 wins back the sharing that harms nobody. From here on the drafts are schedules, since it
+  // takes longer to build a plan that can be printed than to find one.
+  var draft = joining.join_harmless(Schedule.of(best.chosen, workload, workers), workload)
+
+  // Step 4 lets long jobs give way. Joining can bring jobs on time, so this has to beat step 3.
+  draft_lateness = draft.lateness()
+  if draft_lateness.jobs > 0
+      and with_long_jobs_giving_way(by_urgency, workload, workers) is some(refilled)
+      and refilled.lateness().is_less_than(draft_lateness) {
+    draft = joining.join_harmless(refilled, workload)
+  }
+
+  // The last draft is only used if it passes the check, and is no worse than the best plan so far.
+  shared = checked(requests, workers, draft.slots) else return best
   less_late(shared, best)
+}
+
+fn with_long_jobs_giving_way(
+  by_urgency: [Frozen<JobPath>],
+  workload: Workload,
+  workers: [Worker],
+) -> Schedule? {
+  slots = try filling.fill(by_urgency, workers, :longest)
+  chosen = try schedule.division_of(slots, workload.paths.size, workers.size)
+  Schedule.of(chosen, workload, workers)
 }
 
 // A tie goes to `preferred`.

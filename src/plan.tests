@@ -1,7 +1,6 @@
 import ./fixtures { Request, jobs_of, manifest_of, workers_of }
 import ./plan_model { Model }
 import ./scenes { Scene }
-import ./schedule { Schedule }
 
 type Memory = Int where 1 <= it <= 1500
 
@@ -176,9 +175,12 @@ test "the searches propose plans that pass the check" (scene: Scene) {
   Model { jobs: requests, workers } = scenes.model_of(scene)
   workload = Workload.of(requests)
   chosen = division.divide(workload.tree, workers, each(Method.timed, :alone))
-  by_urgency = filling.in_order(chosen, workload)
+  by_urgency = filling.by_urgency(workload, chosen)
   cut = filling.fill(by_urgency, workers, each(filling.Loser.all)) else panic("each job fits")
   expect checked(requests, workers, cut) is not none
-  expect checked(requests, workers, finishing.finish(chosen, workload, by_urgency, workers))
-    is not none
+
+  refilled = with_long_jobs_giving_way(by_urgency, workload, workers) else panic("each job fits")
+  for draft in [Schedule.of(chosen, workload, workers), refilled] {
+    expect checked(requests, workers, joining.join_harmless(draft, workload).slots) is not none
+  }
 }

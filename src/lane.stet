@@ -44,6 +44,11 @@ fn with_room(batches: [Span], position: Size) -> List<Span> {
   spans
 }
 
+// The work of all the batches.
+pub fn Lane.work(self) -> Nanoseconds {
+  if @spans.is_empty() { 0 } else { @spans[1].work }
+}
+
 // The work of the batches before `position`.
 pub fn Lane.work_before(self, position: Size) -> Nanoseconds { @between(0, position).work }
 

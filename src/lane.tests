@@ -16,6 +16,7 @@ test "a lane agrees with a walk through its batches" (changes: List<(Position, B
   }
 
   expect lane.size == batches.size
+  expect lane.work() == batches.sum(batch => Int(batch.work))
   for from in 0..batches.size {
     var end = batches[..from].sum(batch => Int(batch.work)), least: Int? = none
     expect lane.work_before(from) == end

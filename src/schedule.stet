@@ -8,6 +8,7 @@ import ./jobs { Worker }
 import ./lane { Lane, Span }
 import ./lateness { Lateness, is_late }
 import ./sieve { Opening }
+import ./soonest
 import ./workload { JobPath, Workload }
 
 // A batch's place. It stays there, empty, if the batch's jobs move to others.
@@ -33,13 +34,20 @@ pub fn division_of(slots: [Slot], job_count: Size, worker_count: Size) -> Divisi
 
 pub type Schedule {
   pub readonly workers: List<Worker>,
-  pub readonly slots: List<Slot>,  // in the order that each worker runs them
+  pub readonly slots: List<Slot>,         // in the order that each worker runs them
+  pub readonly loads: List<Nanoseconds>,  // all the work of each worker
   lanes: List<Lane>,
 }
+  claim @loads.size == @workers.size
   claim @lanes.size == @workers.size and every slot in @slots { slot.worker < @workers.size }
 
 pub fn Schedule.new(workers: [Worker]) -> Schedule {
-  Schedule { workers, slots: [], lanes: List.filled(workers.size, Lane()) }
+  Schedule {
+    workers,
+    slots: [],
+    loads: List.filled(workers.size, 0),
+    lanes: List.filled(workers.size, Lane()),
+  }
 }
 
 pub fn Schedule.of(chosen: Division, workload: Workload, workers: [Worker]) -> Schedule {
@@ -119,10 +127,9 @@ pub fn Schedule.batch_of_each_job(self) -> Map<Size, Size> {
   found
 }
 
-pub fn Schedule.work_of(self, worker: Size) -> Nanoseconds {
-  proved require worker < @workers.size
-
-  @lanes[worker].work_before(@lanes[worker].size)
+// Returns the worker that can hold a new batch and would end it soonest, and that end.
+pub fn Schedule.soonest_end(self, cost: Cost) -> (Size, Elapsed)? {
+  soonest.choose_worker(@workers, @loads, cost)
 }
 
 pub fn Schedule.work(self) -> Nanoseconds {
@@ -184,7 +191,7 @@ pub fn Schedule.latest_end_for(self, slot: Slot) -> Elapsed? {
 pub fn Schedule.busy_ns(self, slot: Slot) -> Nanoseconds {
   proved require slot.worker < @workers.size
 
-  @work_of(slot.worker) / @workers[slot.worker].cores()
+  @loads[slot.worker] / @workers[slot.worker].cores()
 }
 
 pub fn Schedule.end_of(self, slot: Slot) -> Elapsed {
@@ -212,4 +219,5 @@ fn Schedule.update_lane(edit self, at: Size) {
   }
 
   @lanes[slot.worker].set(slot.position, span)
+  @loads[slot.worker] = @lanes[slot.worker].work()
 }

@@ -15,6 +15,8 @@ pub data JobPath {
   cost: Cost,              // of all its steps
 }
 
+pub fn JobPath.without_due(self) -> JobPath { JobPath { ..self, due: none } }
+
 // The tree of every job's steps, and the path to each of its outputs.
 pub type Workload { pub readonly tree: Tree, pub readonly paths: List<Frozen<JobPath>> }
   claim @paths.size == @tree.outputs.size

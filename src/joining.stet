@@ -1,16 +1,19 @@
-// Keeps the sharing that harms nobody.
-import ./bundle { Bundle }
+// Keeps the sharing that harms nobody. A join puts two batches in the place of one, which is its
+// host, and the other is its guest. Two searches look for joins, since they delay different
+// batches.
 import ./estimate { Cost }
 import ./listing
-import ./schedule { Schedule }
-import ./sieve { Guest, Needs, Opening, Sieve }
+import ./repeats { Repeat, Sieves, are_among, count_users, repeats_in, sieves_by_step }
+import ./schedule { Opening, Schedule }
+import ./sieve { Sieve }
 import ./workload { Workload }
 
-// Relists outputs and joins batches that repeat a step, until no step is needless and every join
+// Joins batches that repeat a step and relists outputs, until no step is needless and every join
 // that's left would do harm.
-pub fn join_harmless(take planned: Schedule, workload: Workload) -> Schedule {
+pub fn join_and_relist(take planned: Schedule, workload: Workload) -> Schedule {
   claim never panics except [Cost.plus]
 
+  // A family is the batches with one root. Only those can repeat each other's steps.
   var families = Map<Size, List<Size>>()
   for at, slot in planned.slots { families.get_or_insert(slot.bundle.root, []).push(at) }
 
@@ -38,19 +41,6 @@ pub fn join_harmless(take planned: Schedule, workload: Workload) -> Schedule {
   planned
 }
 
-// A step that a batch has in common with others, and the cost of the batch's rarer steps. If it's
-// the rarest that a host has too, the batch would add at least that.
-data Repeat { node: Size, rarer: Cost }
-
-// The batches that repeat one step, in two orders.
-data Sieves { cheapest_first: Sieve, by_worker: Sieve }
-
-spec fn are_among(filed: Map<Size, Sieves>, batch_count: Int) -> Bool {
-  every _, sieves in filed {
-    sieves.cheapest_first.is_among(batch_count) and sieves.by_worker.is_among(batch_count)
-  }
-}
-
 // Tries each pair of these batches that may be joined, unless one has just changed. A host only
 // looks under its own steps, for guests that it can afford. Trying every pair would take minutes
 // for a source with thousands of jobs.
@@ -71,11 +61,19 @@ fn join_within(edit planned: Schedule, family: [Size]) {
   for (host, repeats) in hosts {
     invariant planned.slots.size == old planned.slots.size and are_among(filed, planned.slots.size)
 
-    if not planned.slots[host].is_empty() { try_host(edit planned, host, repeats, edit filed) }
+    if not planned.slots[host].is_empty() {
+      run_both_searches(edit planned, host, repeats, edit filed)
+    }
   }
 }
 
-fn try_host(edit planned: Schedule, host: Size, repeats: [Repeat], edit filed: Map<Size, Sieves>) {
+// Runs both searches, under each step that the host repeats.
+fn run_both_searches(
+  edit planned: Schedule,
+  host: Size,
+  repeats: [Repeat],
+  edit filed: Map<Size, Sieves>,
+) {
   proved require host < planned.slots.size and are_among(filed, planned.slots.size)
   claim planned.slots.size == old planned.slots.size and are_among(filed, planned.slots.size)
   claim never panics except [Cost.plus]
@@ -83,91 +81,34 @@ fn try_host(edit planned: Schedule, host: Size, repeats: [Repeat], edit filed: M
   var opening = planned.opening_in(planned.slots[host])
   for repeat in repeats {
     if edit filed.get(repeat.node) is some(sieves) {
-      take_in(edit planned, host, edit opening, edit sieves.cheapest_first)
+      take_in_from_any_worker(edit planned, host, edit opening, edit sieves.cheapest_first)
     }
   }
 
   // There's only more to find if a later batch has less time to spare than the host.
-  nearby = planned.opening_after(planned.slots[host], planned.slots[host])
+  nearby = planned.opening_for_next(planned.slots[host])
   if nearby == opening { return }
   for repeat in repeats {
     if edit filed.get(repeat.node) is some(sieves) {
-      join_later(edit planned, host, nearby, edit sieves.by_worker)
+      join_later_on_same_worker(edit planned, host, nearby, edit sieves.by_worker)
     }
   }
 }
 
-// Returns how many of these batches have each step.
-fn count_users(planned: Schedule, batches: [Size]) -> Map<Size, Int> {
-  proved require every at in batches { at < planned.slots.size }
-  claim never panics
-
-  nodes = batches.flat_map(at => planned.slots[at].bundle.steps.keys())
-  var users = Map<Size, Int>()
-  for done, node in nodes {
-    invariant every _, count in users { count <= done }
-
-    users.increment(node)
-  }
-
-  users
-}
-
-// Returns the rarest first, and of two with as many users, the later.
-fn repeats_in(batch: Bundle, users: Map<Size, Int>) -> List<Repeat> {
-  var steps = batch.steps.map((node, cost) => (users.get(node), node, cost))
-  steps.sort_by(((count, node, _)) => (count else 0, -node))
-
-  var repeats = List<Repeat>(), rarer = Cost {}
-  for (count, node, cost) in steps {
-    if count != 1 { repeats.push(Repeat { node, rarer }) }
-    rarer = rarer.plus(cost)
-  }
-
-  repeats
-}
-
-fn sieves_by_step(planned: Schedule, batches: [(Size, List<Repeat>)]) -> Map<Size, Sieves> {
-  proved require every (at, _) in batches { at < planned.slots.size }
-  claim are_among(result, planned.slots.size)
-  claim never panics except [Cost.plus]
-
-  var by_step = Map<Size, List<Guest>>()
-  for (at, repeats) in batches {
-    invariant every _, guests in by_step {
-      every guest in guests { guest.at < planned.slots.size }
-    }
-
-    slot = planned.slots[at]
-    latest_end = planned.latest_end_for(slot)
-    for repeat in repeats {
-      needs = Needs { least: repeat.rarer, latest_end }
-      guest = Guest { at, worker: slot.worker, cpu_ns: slot.bundle.cost.cpu_ns, needs }
-      by_step.get_or_insert(repeat.node, []).push(guest)
-    }
-  }
-
-  var filed = Map<Size, Sieves>()
-  for node, guests in by_step {
-    invariant are_among(filed, planned.slots.size)
-
-    filed[node] = Sieves {
-      cheapest_first: Sieve.of(guests.sorted_by(guest => guest.needs.least.cpu_ns)),
-      by_worker: Sieve.of(guests.sorted_by(guest => guest.worker)),
-    }
-  }
-
-  filed
-}
-
-// Takes in the guests that can wait for `host`, if the rest of its worker's batches can wait too.
-fn take_in(edit planned: Schedule, host: Size, edit opening: Opening, edit sieve: Sieve) {
+// The first search moves guests into the host's place. Their extra steps may delay all the later
+// batches of the host's worker, so `opening` is what all of those can spare.
+fn take_in_from_any_worker(
+  edit planned: Schedule,
+  host: Size,
+  edit opening: Opening,
+  edit sieve: Sieve,
+) {
   proved require host < planned.slots.size and sieve.is_among(planned.slots.size)
   claim planned.slots.size == old planned.slots.size and sieve.is_among(planned.slots.size)
   claim never panics except [Cost.plus]
 
   var from: Size = 0
-  while next_guest(planned, edit sieve, from, sieve.guests.size, opening) is some(found) {
+  while next_unchanged_guest(planned, edit sieve, from, sieve.guests.size, opening) is some(found) {
     from = found + 1
     guest = sieve.guests[found].at
     if guest != host and planned.can_join(planned.slots[host], planned.slots[guest]) {
@@ -177,8 +118,15 @@ fn take_in(edit planned: Schedule, host: Size, edit opening: Opening, edit sieve
   }
 }
 
-// Joins `host` and later batches of its worker, in either place. That delays nothing after them.
-fn join_later(edit planned: Schedule, host: Size, nearby: Opening, edit sieve: Sieve) {
+// The second search joins the host with later batches of its own worker, in either one's place.
+// That delays nothing after the later one, so it finds joins for which the first search had no
+// time.
+fn join_later_on_same_worker(
+  edit planned: Schedule,
+  host: Size,
+  nearby: Opening,
+  edit sieve: Sieve,
+) {
   proved require host < planned.slots.size and sieve.is_among(planned.slots.size)
   claim planned.slots.size == old planned.slots.size and sieve.is_among(planned.slots.size)
   claim never panics except [Cost.plus]
@@ -189,7 +137,7 @@ fn join_later(edit planned: Schedule, host: Size, nearby: Opening, edit sieve: S
   var from = sieve.guests.partition_point(guest => (guest.worker, guest.at) <= (worker, host))
   to = sieve.guests.partition_point(guest => guest.worker <= worker)
   var opening = nearby
-  while next_guest(planned, edit sieve, from, to, opening) is some(found) {
+  while next_unchanged_guest(planned, edit sieve, from, to, opening) is some(found) {
     from = found + 1
     guest = sieve.guests[found].at
     if planned.can_join(planned.slots[host], planned.slots[guest]) {
@@ -202,8 +150,13 @@ fn join_later(edit planned: Schedule, host: Size, nearby: Opening, edit sieve: S
   }
 }
 
-// A guest that has changed since it was filed has other needs, so it's left for the next round.
-fn next_guest(
+// Returns the next guest whose needs the opening meets. One whose steps have changed since it was
+// filed has other needs, so it's left for the next round, which the work that was saved ensures.
+//
+// The CPU time shows such a change, since a join only adds steps to a batch or empties it, and
+// every step takes some time. A batch that gained jobs but no steps may be more urgent than it was
+// filed as, but can_join goes by the batches as they are now.
+fn next_unchanged_guest(
   planned: Schedule,
   edit sieve: Sieve,
   from: Size,

@@ -7,7 +7,7 @@ import ./schedule { Slot }
 
 fn slots_after_joining(chosen: Division, requests: [Job], workers: [Worker]) -> List<Slot> {
   workload = Workload.of(requests)
-  join_harmless(Schedule.of(chosen, workload, workers), workload).slots
+  join_and_relist(Schedule.of(chosen, workload, workers), workload).slots
 }
 
 test "joining any plan harms no job, and leaves no harmless join" (scene: Scene, picks: List<u8>) {

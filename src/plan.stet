@@ -98,14 +98,14 @@ pub fn Plan.new(requests: [Job], workers: [Worker], is_timed: Bool = false) -> P
 
   // Step 3 wins back the sharing that harms nobody. From here on the drafts are schedules, since it
   // takes longer to build a plan that can be printed than to find one.
-  var draft = joining.join_harmless(Schedule.of(best.chosen, workload, workers), workload)
+  var draft = joining.join_and_relist(Schedule.of(best.chosen, workload, workers), workload)
 
   // Step 4 lets long jobs give way. Joining can bring jobs on time, so this has to beat step 3.
   draft_lateness = draft.lateness()
   if draft_lateness.jobs > 0
       and with_long_jobs_giving_way(by_urgency, workload, workers) is some(refilled)
       and refilled.lateness().is_less_than(draft_lateness) {
-    draft = joining.join_harmless(refilled, workload)
+    draft = joining.join_and_relist(refilled, workload)
   }
 
   // The last draft is only used if it passes the check, and is no worse than the best plan so far.

@@ -181,6 +181,6 @@ test "the searches propose plans that pass the check" (scene: Scene) {
 
   refilled = with_long_jobs_giving_way(by_urgency, workload, workers) else panic("each job fits")
   for draft in [Schedule.of(chosen, workload, workers), refilled] {
-    expect checked(requests, workers, joining.join_harmless(draft, workload).slots) is not none
+    expect checked(requests, workers, joining.join_and_relist(draft, workload).slots) is not none
   }
 }

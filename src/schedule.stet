@@ -7,7 +7,6 @@ import ./estimate { Cost, Nanoseconds, add_time }
 import ./jobs { Worker }
 import ./lane { Lane, Span }
 import ./lateness { Lateness, is_late }
-import ./sieve { Opening }
 import ./soonest
 import ./workload { JobPath, Workload }
 
@@ -15,6 +14,9 @@ import ./workload { JobPath, Workload }
 pub data Slot { bundle: Bundle, worker: Size, position: Size }
 
 pub fn Slot.is_empty(self) -> Bool { @bundle.jobs.is_empty() }
+
+// What can be added to a batch, and when it ends without that.
+pub data Opening { memory_mib: Int, cpu_ns: Nanoseconds, end: Elapsed }
 
 // Returns the division that runs these slots in this order, unless it lacks a job or a worker.
 pub fn division_of(slots: [Slot], job_count: Size, worker_count: Size) -> Division? {
@@ -156,15 +158,23 @@ pub fn Schedule.opening_in(self, host: Slot) -> Opening {
   @opening_of(host, queue.slack(host.position, queue.size))
 }
 
-// The most that a batch which follows `passed` on the host's worker can add to the host's steps, if
-// they're joined in either place. That only shrinks as more batches are passed.
+// The most that the next batch on the host's worker can add to the host's steps. Joining those two
+// delays no other batch.
+pub fn Schedule.opening_for_next(self, host: Slot) -> Opening {
+  proved require host.worker < @workers.size
+
+  @opening_of(host, @lanes[host.worker].slack(host.position, host.position + 1))
+}
+
+// The same for a batch that follows both the host and `passed` on their worker, if it and the host
+// are joined in either place. This only shrinks as more batches are passed.
 pub fn Schedule.opening_after(self, host: Slot, passed: Slot) -> Opening {
   proved require host.worker < @workers.size
 
+  if passed.position <= host.position { return @opening_for_next(host) }
+
   queue = @lanes[host.worker]
   own_ns = queue.slack(host.position, host.position + 1)
-  if passed.position <= host.position { return @opening_of(host, own_ns) }
-
   in_its_place = queue.slack(host.position, passed.position + 1)
   in_the_later = own_ns - queue.between(host.position + 1, passed.position + 1).work
   @opening_of(host, max(in_its_place, in_the_later))

@@ -1,6 +1,7 @@
 // Finds the next of many batches that a host may have room for, without looking at each of them.
 import ./elapsed { Elapsed }
 import ./estimate { Cost, Nanoseconds, add_time }
+import ./schedule { Opening }
 
 // What a batch would add to a host at least, and how long it can wait at most.
 pub data Needs { least: Cost, latest_end: Elapsed? }
@@ -26,13 +27,11 @@ fn Needs.or_else(self, other: Needs) -> Needs {
   }
 }
 
-// What can be added to a host, and when it ends without that.
-pub data Opening { memory_mib: Int, cpu_ns: Nanoseconds, end: Elapsed }
-
-fn Opening.meets(self, needs: Needs) -> Bool {
-  if needs.least.memory_mib > @memory_mib or needs.least.cpu_ns > @cpu_ns { return false }
-  latest = needs.latest_end else return true
-  not latest.is_less_than(Elapsed { ..@end, cpu_ns: add_time(@end.cpu_ns, needs.least.cpu_ns) })
+fn Needs.are_met_by(self, opening: Opening) -> Bool {
+  if @least.memory_mib > opening.memory_mib or @least.cpu_ns > opening.cpu_ns { return false }
+  latest = @latest_end else return true
+  end = Elapsed { ..opening.end, cpu_ns: add_time(opening.end.cpu_ns, @least.cpu_ns) }
+  not latest.is_less_than(end)
 }
 
 // A batch that may be moved, with its work and its needs when they were reckoned.
@@ -69,9 +68,9 @@ pub fn Sieve.find(self, from: Size, to: Size, opening: Opening) -> Size? {
 
   var at: Int = from
   while at < to {
-    if not opening.meets(@blocks[at]) {
+    if not @blocks[at].are_met_by(opening) {
       at += width(at)
-    } else if opening.meets(@guests[at].needs) {
+    } else if @guests[at].needs.are_met_by(opening) {
       return at
     } else {
       at += 1

@@ -1,4 +1,4 @@
-// Some jobs that run as one batch, in a form that's quick to add a job to or take one from.
+// A batch in the form that the timed searches use, which is quick to add a job to or take one from.
 import ./due { Due }
 import ./estimate { Cost }
 import ./workload { JobPath }

@@ -40,7 +40,8 @@ pub spec fn NoWorkerFits.describes(self, job: Job) -> Bool {
   @job == job.name and @memory_mib == path_memory(job.source, job.steps)
 }
 
-// Some jobs that will run together, and the cost of their steps below some point in the tree.
+// A batch, or part of one, while the tree is being cut: some jobs that will run together, and the
+// cost of their steps below some point in the tree.
 type Group { jobs: List<Size>, cost: Cost }
 
 pub type Method =

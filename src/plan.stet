@@ -1,4 +1,11 @@
 // The plan that's printed: batches, each of which is a tree of steps for one worker.
+//
+// A batch has another form at each stage on the way here:
+// - A Group is only used in division.stet, while the tree is cut to fit in memory. Cutting returns
+//   a Division, which says which batch each job is in and which worker runs each batch.
+// - A Bundle is what the timed searches work on. Jobs can be moved in and out of it quickly.
+// - A Slot is a Bundle's place in a Schedule: its worker, and its turn there.
+// - A Batch is the final form, which is built afresh from a Division and the jobs themselves.
 import ./cost_model { fits_on_some, tree_memory }
 import ./division { Division, Method, jobs_in }
 import ./elapsed { Elapsed }
@@ -12,7 +19,7 @@ import ./timing { LateJob, are_ends_of, is_no_worse, report_of }
 import ./tree { Tree }
 import ./workload { JobPath, Workload }
 
-// A worker runs its batches one at a time.
+// A batch as it's printed. A worker runs its batches one at a time.
 pub data Batch { worker: Worker, tree: Tree }
 
 pub type Plan {

@@ -10,7 +10,7 @@ import ./lateness { Lateness, is_late }
 import ./soonest
 import ./workload { JobPath, Workload }
 
-// A batch's place. It stays there, empty, if the batch's jobs move to others.
+// A bundle in its place on a worker. It stays there, empty, if its jobs move to others.
 pub data Slot { bundle: Bundle, worker: Size, position: Size }
 
 pub fn Slot.is_empty(self) -> Bool { @bundle.jobs.is_empty() }

@@ -1,12 +1,12 @@
 // Decoding takes 9.95 s, denoising 99.5 s, H.264 199.07 s and AV1 995.3 s.
+import ./drafts { Draft }
 import ./fixtures { fleet_of, jobs_of }
 
 // Returns each worker's batches in the order that they run, as in "0 1 | 2".
 fn filled(option_strings: [Text], fleet: [(Int, Int)], loser: Loser = :next) -> List<Text> {
-  workload = Workload.of(jobs_of(option_strings))
   workers = fleet_of(fleet)
-  first = division.divide(workload.tree, workers, :timed)
-  slots = fill(by_urgency(workload, first), workers, loser) else panic("each job fits")
+  first = Draft.by_method(jobs_of(option_strings), workers, :timed)
+  slots = fill(first.by_urgency(), workers, loser) else panic("each job fits")
   List.filled_by(workers.size, worker => {
     own = slots.filter(slot => slot.worker == worker and not slot.is_empty())
     own.map(slot => slot.bundle.jobs.map((job, _) => "{job}").join(" ")).join(" | ")

@@ -1,13 +1,11 @@
-import ./division { Division }
+import ./drafts { Draft }
 import ./fixtures { jobs_of, workers_of }
-import ./jobs { Job, Worker }
 import ./plan_model { Model, Run }
 import ./scenes { Scene }
 import ./schedule { Slot }
 
-fn slots_after_joining(chosen: Division, requests: [Job], workers: [Worker]) -> List<Slot> {
-  workload = Workload.of(requests)
-  join_and_relist(Schedule.of(chosen, workload, workers), workload).slots
+fn slots_after_joining(draft: Draft) -> List<Slot> {
+  join_and_relist(draft.planned, draft.workload).slots
 }
 
 test "joining any plan harms no job, and leaves no harmless join" (scene: Scene, picks: List<u8>) {
@@ -30,15 +28,11 @@ fn check_joining(model: Model, picks: [u8]) {
     runs.push(Run { worker: if fits { picked } else { model.workers.size - 1 }, jobs: [job] })
   }
 
-  chosen = Division {
-    batch_of_job: List<Size>.filled_by(runs.size, job => job),
-    worker_of_batch: runs.map(run => run.worker),
-  }
-
-  after = slots_after_joining(chosen, model.jobs, model.workers)
+  draft = Draft.each_alone(model.jobs, model.workers, runs.map(run => run.worker))
+  after = slots_after_joining(draft)
     .map(slot => Run { worker: slot.worker, jobs: slot.bundle.jobs.keys() })
 
-  expect after.flat_map(run => run.jobs).sorted() == chosen.batch_of_job
+  expect after.flat_map(run => run.jobs).sorted() == runs.flat_map(run => run.jobs)
   running = after.filter(run => not run.jobs.is_empty())
   expect model.has_no_harmless_join(after)
   expect not model.has_needless_step(running) and not model.has_output_made_twice(running)
@@ -52,13 +46,9 @@ fn check_joining(model: Model, picks: [u8]) {
 // Runs each job alone on its worker, in order, and returns each place's jobs after the joins.
 // Decoding takes 9.95 s, H.264 199.07 s and an unknown option 995.33 s.
 fn rejoined(placed: [(Size, Text)], memories_mib: [Int]) -> List<List<Size>> {
-  chosen = Division {
-    batch_of_job: List<Size>.filled_by(placed.size, job => job),
-    worker_of_batch: placed.map(job => job.0),
-  }
-
-  slots_after_joining(chosen, jobs_of(placed.map(job => job.1)), workers_of(memories_mib))
-    .map(slot => slot.bundle.jobs.keys())
+  requests = jobs_of(placed.map(job => job.1))
+  draft = Draft.each_alone(requests, workers_of(memories_mib), placed.map(job => job.0))
+  slots_after_joining(draft).map(slot => slot.bundle.jobs.keys())
 }
 
 test "a late batch takes in an earlier one on its worker, since that makes it less late" {
@@ -94,7 +84,6 @@ test "joins that could take either place are spread over the workers" {
 test "a late job isn't relisted where that would stop its whole batch from joining" {
   requests =
     jobs_of(["source=a,h264=1M,due=1h", "source=a,h264=1M,due=1s", "source=a,h264=2M,due=1s"])
-  chosen = Division { batch_of_job: [0, 1, 1], worker_of_batch: [0, 0] }
-  slots = slots_after_joining(chosen, requests, workers_of([1000]))
+  slots = slots_after_joining(Draft.as_placed(requests, workers_of([1000]), [0, 1, 1], [0, 0]))
   expect slots.map(slot => slot.bundle.jobs.keys().sorted()) == [[0, 1, 2], []]
 }

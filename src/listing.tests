@@ -1,14 +1,13 @@
 // Decoding takes 9.95 s and H.264 199.07 s.
-import ./division { Division }
+import ./drafts { Draft }
 import ./fixtures { jobs_of, workers_of }
 
 // Takes each job's batch and options, and returns each batch's jobs. Each has a worker of its own.
 fn relisted(placed: [(Size, Text)]) -> List<List<Size>> {
-  workload = Workload.of(jobs_of(placed.map(job => job.1)))
-  chosen = Division { batch_of_job: placed.map(job => job.0), worker_of_batch: [0, 1] }
-  var planned = Schedule.of(chosen, workload, workers_of([1000, 1000]))
-  list_earliest(edit planned, workload)
-  planned.slots.map(slot => slot.bundle.jobs.keys().sorted())
+  requests = jobs_of(placed.map(job => job.1))
+  var draft = Draft.as_placed(requests, workers_of([1000, 1000]), placed.map(job => job.0), [0, 1])
+  list_earliest(edit draft.planned, draft.workload)
+  draft.planned.slots.map(slot => slot.bundle.jobs.keys().sorted())
 }
 
 test "a job moves to an earlier batch that makes its output, but not to a later one" {

@@ -1,8 +1,10 @@
+import ./drafts { Draft }
 import ./fixtures { Request, jobs_of, manifest_of, workers_of }
 import ./plan_model { Model }
 import ./scenes { Scene }
 
 type Memory = Int where 1 <= it <= 1500
+type FleetSize = Int where 1 <= it <= 4
 
 fn memory_alone(job: Job) -> Int { estimate.total(Tree.of([job])).memory_mib }
 
@@ -77,8 +79,6 @@ test "two timed batches only repeat a step if joining them would do harm" (scene
   expect runs.all(run => not run.jobs.is_empty()) and model.has_no_harmless_join(runs)
 }
 
-type FleetSize = Int where 1 <= it <= 4
-
 test "no batch runs a step just for outputs that another makes as soon" (
   seed: u32,
   fleet_size: FleetSize,
@@ -114,16 +114,12 @@ test "an output is listed once, even if a later batch needs its steps anyway" {
 
 test "a proposal is refused if it loses a job, invents a worker or overloads one" {
   requests = jobs_of(["source=a,h264=1M", "source=a,h264=2M"])
-  workload = Workload.of(requests)
-  workers = workers_of([451])
-  apart =
-    Schedule.of(Division { batch_of_job: [0, 1], worker_of_batch: [0, 0] }, workload, workers).slots
+  apart = Draft.each_alone(requests, workers_of([451]), [0, 0]).planned.slots
   expect checked(requests, workers_of([451]), apart) is not none
   expect checked(requests, workers_of([451]), apart[1..]) is none
   expect checked(requests, [], apart) is none
 
-  together =
-    Schedule.of(Division { batch_of_job: [0, 0], worker_of_batch: [0] }, workload, workers).slots
+  together = Draft.as_placed(requests, workers_of([451]), [0, 0], [0]).planned.slots
   expect checked(requests, workers_of([452]), together) is not none
   expect checked(requests, workers_of([451]), together) is none
 }
@@ -173,14 +169,15 @@ test "on ten workers, only films are late" {
 
 test "the searches propose plans that pass the check" (scene: Scene) {
   Model { jobs: requests, workers } = scenes.model_of(scene)
-  workload = Workload.of(requests)
-  chosen = division.divide(workload.tree, workers, each(Method.timed, :alone))
-  by_urgency = filling.by_urgency(workload, chosen)
+  first = Draft.by_method(requests, workers, each(Method.timed, :alone))
+  by_urgency = first.by_urgency()
   cut = filling.fill(by_urgency, workers, each(filling.Loser.all)) else panic("each job fits")
   expect checked(requests, workers, cut) is not none
 
-  refilled = with_long_jobs_giving_way(by_urgency, workload, workers) else panic("each job fits")
-  for draft in [Schedule.of(chosen, workload, workers), refilled] {
-    expect checked(requests, workers, joining.join_and_relist(draft, workload).slots) is not none
+  refilled =
+    with_long_jobs_giving_way(by_urgency, first.workload, workers) else panic("each job fits")
+  for planned in [first.planned, refilled] {
+    joined = joining.join_and_relist(planned, first.workload)
+    expect checked(requests, workers, joined.slots) is not none
   }
 }

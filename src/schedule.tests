@@ -1,12 +1,11 @@
 import sim
+import ./drafts { Draft }
 import ./plan_model
 import ./scenes { Scene }
 
 test "a join is allowed just if the model finds it harmless" (scene: Scene) {
   model = scenes.model_of(scene)
-  workload = Workload.of(model.jobs)
-  chosen = division.divide(workload.tree, model.workers, :alone)
-  var planned = Schedule.of(chosen, workload, model.workers)
+  var planned = Draft.by_method(model.jobs, model.workers, :alone).planned
   var runs = model.placed_alone()
   for host in 0..runs.size {
     for guest in 0..runs.size {
@@ -25,9 +24,7 @@ test "a join is allowed just if the model finds it harmless" (scene: Scene) {
 
 test "a schedule is as late as the model finds it" (seed: u32) {
   model = scenes.night(seed, each(1, 3))
-  workload = Workload.of(model.jobs)
-  chosen = division.divide(workload.tree, model.workers, :timed)
-  Lateness { jobs, worst } = Schedule.of(chosen, workload, model.workers).lateness()
+  Lateness { jobs, worst } = Draft.by_method(model.jobs, model.workers, :timed).planned.lateness()
   worst_ticks = Int(worst.cpu_ns) * plan_model.ticks_per_ns / worst.cores
   expect (jobs, worst_ticks) == model.score(model.first_plan())
 }

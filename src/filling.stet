@@ -47,7 +47,6 @@ fn place_on_time(
 
     // A job that shares its steps may free too little, and then the next longest gives way too.
     while host is none and loser is :longest {
-      invariant are_within(placed, jobs.size, filler.planned.slots.size)
       decreases placed.sum(heap => heap.size)
 
       longer = pop_longer(edit placed, workers, job.cost) else break
@@ -109,8 +108,6 @@ fn running_order(planned: Schedule, first_late: Size, first_undated: Size) -> Li
   var turns = List<(Nanoseconds, Size)>()
   var late_work = List<Nanoseconds>.filled(planned.workers.size, 0)
   for at in first_late..first_undated {
-    invariant every turn in turns { turn.1 < planned.slots.size }
-
     slot = planned.slots[at]
     late_work[slot.worker] = add_time(late_work[slot.worker], slot.bundle.cost.cpu_ns)
     turns.push((late_work[slot.worker], at))

@@ -15,6 +15,7 @@ pub type Bundle {
   claim @cost.cpu_ns == @steps.values().sum(cost => cost.cpu_ns)
   claim @cost.memory_mib == @steps.values().sum(cost => cost.memory_mib)
   claim every node: Size { (@users.get(node) else 0) == users_among(@jobs, node) }
+  claim every node: Size { @steps.has(node) == ((@users.get(node) else 0) > 0) }
 
 spec fn users_among(jobs: Map<Size, Frozen<JobPath>>, node: Size) -> Int {
   jobs.values().count(path => path.steps.has(node))
@@ -46,8 +47,11 @@ pub fn Bundle.add(edit self, path: Frozen<JobPath>) {
       (@users.get(other) else 0) == users_among(@jobs, other) - if _rest.has(other) { 1 } else { 0 }
     }
 
-    @users.get_or_insert(node, 0) += 1
-    if not @steps.has(node) {
+    invariant every other: Size { @steps.has(other) == ((@users.get(other) else 0) > 0) }
+
+    edit users = @users.get_or_insert(node, 0)
+    users += 1
+    if users == 1 {
       @cost = @cost.plus(cost)
       @steps[node] = cost
     }
@@ -69,6 +73,8 @@ pub fn Bundle.release(edit self, job: Size) {
     invariant every other: Size {
       (@users.get(other) else 0) == users_among(@jobs, other) + if _rest.has(other) { 1 } else { 0 }
     }
+
+    invariant every other: Size { @steps.has(other) == ((@users.get(other) else 0) > 0) }
 
     edit users = @users.get_or_insert(node, 0)
     users -= 1

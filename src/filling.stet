@@ -23,7 +23,8 @@ pub fn fill(jobs: [Frozen<JobPath>], workers: [Worker], loser: Loser) -> List<Sl
   dated = try place_late(on_time, missed.map(rank => jobs[rank]))
   first_undated = dated.slots.size
   all = try place_undated(dated, jobs[dated_count..])
-  running_order(all, first_late, first_undated).map(at => all.slots[at])
+  order = running_order(all, first_late, first_undated)
+  all.into_slots(order)
 }
 
 // Places the jobs that can be on time, and returns the positions of the others, in order. On one
@@ -55,11 +56,10 @@ fn place_on_time(
       host = filler.add_on_time(job)
     }
 
-    if host is some(slot) {
+    if host is none { missed.push(rank) }
+    if host is some(slot) and loser is :longest {
       entry = Placed { cpu_ns: job.cost.cpu_ns, rank, host: slot }
       placed[filler.planned.slots[slot].worker].push(entry, is_longer)
-    } else {
-      missed.push(rank)
     }
   }
 
@@ -161,10 +161,9 @@ pub fn by_urgency(workload: Workload, first: Division) -> List<Frozen<JobPath>> 
   proved require first.batch_of_job.size == workload.paths.size
 
   tree = workload.tree
-  costs = estimate.node_costs(tree)
   var ranked = List<((Int, Size, List<(i128, Size)>), Frozen<JobPath>)>()
   for at, job in workload.paths {
-    steps = tree.path_to(tree.outputs[at].node).map(node => (-costs[node].cpu_ns, node))
+    steps = tree.path_to(tree.outputs[at].node).map(node => (-workload.costs[node].cpu_ns, node))
     ranked.push(((job.due else Int.max_value(), first.batch_of_job[at], steps), job))
   }
 

@@ -118,6 +118,19 @@ pub fn Schedule.take_from(edit self, host: Size, job: Size) {
   @update_lane(host)
 }
 
+// Returns the slots at these positions. It moves their bundles, which would be slow to copy.
+pub fn Schedule.into_slots(take self, order: [Size]) -> List<Slot> {
+  proved require every at in order { at < @slots.size }
+
+  var moved = List<Slot>()
+  for at in order {
+    bundle = replace(edit @slots[at].bundle, Bundle.empty())
+    moved.push(Slot { ..@slots[at], bundle })
+  }
+
+  moved
+}
+
 pub fn Schedule.batch_of_each_job(self) -> Map<Size, Size> {
   claim every _, at in result { at < @slots.size }
 

@@ -17,9 +17,12 @@ pub data JobPath {
 
 pub fn JobPath.without_due(self) -> JobPath { JobPath { ..self, due: none } }
 
-// The tree of every job's steps, and the path to each of its outputs.
-pub type Workload { pub readonly tree: Tree, pub readonly paths: List<Frozen<JobPath>> }
-  claim @paths.size == @tree.outputs.size
+pub type Workload {
+  pub readonly tree: Tree,                    // of every job's steps
+  pub readonly costs: List<Cost>,             // of each of its nodes
+  pub readonly paths: List<Frozen<JobPath>>,  // to each of its outputs
+}
+  claim @costs.size == @tree.nodes.size and @paths.size == @tree.outputs.size
 
 pub fn Workload.of(requests: [Job]) -> Workload {
   claim result.paths.size == requests.size
@@ -43,7 +46,7 @@ pub fn Workload.of(requests: [Job]) -> Workload {
     paths.push(Frozen.of(path))
   }
 
-  Workload { tree: whole, paths }
+  Workload { tree: whole, costs, paths }
 }
 
 // Returns whether each node feeds more than one step or output.

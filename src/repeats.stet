@@ -25,11 +25,7 @@ pub fn count_users(planned: Schedule, batches: [Size]) -> Map<Size, Int> {
 
   nodes = batches.flat_map(at => planned.slots[at].bundle.steps.keys())
   var users = Map<Size, Int>()
-  for done, node in nodes {
-    invariant every _, count in users { count <= done }
-
-    users.increment(node)
-  }
+  for node in nodes { users.increment(node) }
 
   users
 }

@@ -8,14 +8,27 @@ pub type Bundle {
   pub readonly jobs: Map<Size, Frozen<JobPath>> = Map(),
   pub readonly steps: Map<Size, Cost> = Map(),
   pub readonly cost: Cost = Cost {},
-  pub readonly root: Size = 0,     // two bundles repeat a step just if they have the same root
-  pub readonly due: Due? = none,   // the earliest of its jobs' due times
-  users: Map<Size, Size> = Map(),  // how many of its jobs need each step
+  pub readonly root: Size = 0,    // two bundles repeat a step just if they have the same root
+  pub readonly due: Due? = none,  // the earliest of its jobs' due times
+
+  // How many jobs need each step, besides the first. Many steps have no more, and so no entry.
+  extra_users: Map<Size, Size> = Map(),
 }
   claim @cost.cpu_ns == @steps.values().sum(cost => cost.cpu_ns)
   claim @cost.memory_mib == @steps.values().sum(cost => cost.memory_mib)
-  claim every node: Size { (@users.get(node) else 0) == users_among(@jobs, node) }
-  claim every node: Size { @steps.has(node) == ((@users.get(node) else 0) > 0) }
+  claim every node: Size {
+    are_counted(@steps, @extra_users, node, users_among(@jobs, node))
+  }
+
+// Whether a step is kept just if it has any users, and the rest of them are counted.
+spec fn are_counted(
+  steps: Map<Size, Cost>,
+  extra_users: Map<Size, Size>,
+  node: Size,
+  users: Int,
+) -> Bool {
+  steps.has(node) == (users > 0) and (extra_users.get(node) else 0) == max(users - 1, 0)
+}
 
 spec fn users_among(jobs: Map<Size, Frozen<JobPath>>, node: Size) -> Int {
   jobs.values().count(path => path.steps.has(node))
@@ -44,14 +57,13 @@ pub fn Bundle.add(edit self, path: Frozen<JobPath>) {
   if path.due is some(due) { @due = min(@due else due, due) }
   for node, cost in path.steps {
     invariant every other: Size {
-      (@users.get(other) else 0) == users_among(@jobs, other) - if _rest.has(other) { 1 } else { 0 }
+      uncounted = if _rest.has(other) { 1 } else { 0 }
+      are_counted(@steps, @extra_users, other, users_among(@jobs, other) - uncounted)
     }
 
-    invariant every other: Size { @steps.has(other) == ((@users.get(other) else 0) > 0) }
-
-    edit users = @users.get_or_insert(node, 0)
-    users += 1
-    if users == 1 {
+    if @steps.has(node) {
+      @extra_users.get_or_insert(node, 0) += 1
+    } else {
       @cost = @cost.plus(cost)
       @steps[node] = cost
     }
@@ -71,14 +83,13 @@ pub fn Bundle.release(edit self, job: Size) {
   path = @jobs.swap_remove(job) else return
   for node, _ in path.steps {
     invariant every other: Size {
-      (@users.get(other) else 0) == users_among(@jobs, other) + if _rest.has(other) { 1 } else { 0 }
+      leaving = if _rest.has(other) { 1 } else { 0 }
+      are_counted(@steps, @extra_users, other, users_among(@jobs, other) + leaving)
     }
 
-    invariant every other: Size { @steps.has(other) == ((@users.get(other) else 0) > 0) }
-
-    edit users = @users.get_or_insert(node, 0)
-    users -= 1
-    if users == 0 and @steps.swap_remove(node) is some(freed) {
+    if @extra_users.get(node) is some(count) and count > 0 {
+      @extra_users[node] = count - 1
+    } else if @steps.swap_remove(node) is some(freed) {
       @cost = Cost {
         memory_mib: @cost.memory_mib - freed.memory_mib,
         cpu_ns: @cost.cpu_ns - freed.cpu_ns,
